@@ -1,0 +1,3 @@
+# autoregression
+
+Fits vector autoregressions to several series that move each other.

@@ -1,0 +1,3 @@
+// Fits vector autoregressions to several series that move each other.
+
+pub module
