@@ -1,3 +1,51 @@
 // Fits vector autoregressions to several series that move each other.
 
 pub module
+
+part dataset
+
+import math
+
+// Why a call was refused.
+pub type Problem =
+  | no_series
+  | repeated_name(Text)
+  | unknown_series(Text)
+  | missing_from_order(Text)
+  | not_aligned(Text)
+  | not_finite(Observation)
+  | constant_series(Text)
+  | too_few_periods(Shortfall)
+
+// One value of one series. Periods count from 0.
+pub data Observation { series: Text, period: Int }
+
+pub data Shortfall { periods: Int, needed: Int }
+
+Problem is Shown {
+  fn text(self) -> Text {
+    match self {
+      :no_series => "there are no series"
+      :repeated_name(name) => "{name} is named more than once"
+      :unknown_series(name) => "there is no series named {name}"
+      :missing_from_order(name) => "the order leaves out {name}"
+      :not_aligned(name) => "{name} doesn't have as many values as the first series"
+      :not_finite(at) => "{at.series} isn't a finite number in period {at.period}"
+      :constant_series(name) => "{name} never changes"
+      :too_few_periods(short) => "{short.needed} periods are needed, and there are {short.periods}"
+    }
+  }
+}
+
+// Returns the place of a series in the stated order.
+fn position(order: [Text], name: Str) -> Int {
+  order.find_where(each => each == name) else fail Problem.unknown_series(name)
+}
+
+fn refuse_repeats(names: [Text]) {
+  var seen = Set<Text>()
+  for name in names {
+    if seen.has(name) { fail Problem.repeated_name(name) }
+    seen.add(name)
+  }
+}

@@ -1,0 +1,72 @@
+// The user's series: checked, put in the stated order, and brought to a common size.
+
+part of autoregression
+
+// One value for each period, oldest first.
+pub data Series { name: Text, values: List<F64> }
+
+// Aligned series, and the order in which same-period effects may run.
+pub type Dataset {
+  pub readonly order: List<Text>,
+  pub readonly periods: Size,
+
+  // These follow `order`, as does everything that's worked out from them.
+  scales: List<Scale>,
+  scaled: List<List<F64>>,
+}
+
+// All the arithmetic is done on values between -2 and 2, so that no choice of units can make a sum
+// of squares overflow, or let one series drown out another. A user's value is
+// (scaled + center) * unit. The unit is a power of two, so dividing by it loses no digits.
+type Scale { unit: F64, center: F64 }
+
+// `order` names every series once. Within one period, a shock to a series can move those that come
+// after it, and never those that come before it.
+pub fn Dataset.new(series: [Series], order: [Text]) -> Dataset fails Problem {
+  first = series.first() else fail :no_series
+  periods = first.values.size
+  if series.first_where(each => each.values.size != periods) is some(odd) {
+    fail :not_aligned(odd.name)
+  }
+
+  if periods <= series.size {
+    fail :too_few_periods(Shortfall { periods, needed: series.size + 1 })
+  }
+
+  names = series.map(each => each.name)
+  refuse_repeats(names)
+  refuse_repeats(order)
+  listed_at = order.map(name => position(names, name))
+  if names.first_where(name => not order.has(name)) is some(name) { fail :missing_from_order(name) }
+
+  var scales = List<Scale>(), scaled = List<List<F64>>()
+  for at in listed_at {
+    scale = Scale.of(series[at])
+    scales.push(scale)
+    scaled.push(series[at].values.map(value => value / scale.unit - scale.center))
+  }
+
+  Dataset { order, periods, scales, scaled }
+}
+
+fn Scale.of(series: Series) -> Scale {
+  var low = F64.infinity(), high = -F64.infinity()
+  for period, value in series.values {
+    if not value.is_finite() {
+      fail Problem.not_finite(Observation { series: series.name, period })
+    }
+
+    low = min(low, value)
+    high = max(high, value)
+  }
+
+  if low == high { fail Problem.constant_series(series.name) }
+
+  // The distance between two finite numbers can overflow, and then the largest unit will do.
+  (_, exponent) = min(high - low, F64.max_value()).frexp()
+  unit = F64(1).ldexp(exponent - 1)
+  Scale {
+    unit,
+    center: math.sum_of(series.values, value => value / unit) / F64(series.values.size),
+  }
+}
