@@ -1,0 +1,92 @@
+// Least squares by Householder QR, keeping only R.
+
+import math
+
+// Below this, a sum of squares is close to underflowing, and a reflection that was built from it
+// wouldn't preserve lengths. Callers pass numbers of about 1, beside which it's nothing.
+const negligible_square = 1e-200
+
+// An upper triangle whose columns have the same dot products as those of all the rows that it has
+// absorbed. Entry i of a column is the part of it that column i explains and no earlier one does.
+// Its last entry, on the diagonal, is the length of what's left, and is never negative.
+pub type Triangle { pub readonly columns: List<List<F64>> }
+
+pub fn Triangle.new(size: Size) -> Triangle {
+  Triangle { columns: List.filled_by(size, at => List.filled(at + 1, 0.0)) }
+}
+
+pub fn Triangle.of(take columns: List<List<F64>>) -> Triangle {
+  var triangle = Triangle(columns.size)
+  triangle.absorb(columns)
+  triangle
+}
+
+// Takes in more rows, which are given column by column.
+pub simd fn Triangle.absorb(edit self, take block: List<List<F64>>) {
+  require block.size == @columns.size
+
+  for at in 0..block.size {
+    pivot = replace(edit block[at], [])
+    square = math.dot(pivot, pivot)
+    if square < negligible_square { continue }
+
+    // The reflection is along (head, pivot), where nothing cancels. It would turn the diagonal
+    // negative, so this row's signs are flipped as well.
+    diagonal = @columns[at][at]
+    length = (diagonal * diagonal + square).sqrt()
+    head = diagonal + length
+    @columns[at][at] = length
+    for later in at + 1..block.size {
+      edit column = block[later]
+      top = @columns[later][at]
+      weight = (head * top + math.dot(pivot, column)) / (length * head)
+      @columns[later][at] = weight * head - top
+      add_multiple(edit column, -weight, pivot)
+    }
+  }
+}
+
+// Returns the weights by which the first `target.size` columns add up to `target`. If one of those
+// has 0 on the diagonal, they aren't finite.
+pub fn Triangle.solve(self, target: [F64]) -> List<F64> {
+  require target.size <= @columns.size
+
+  var weights = copy target
+  for at in reverse 0..weights.size {
+    weight = weights[at] / @columns[at][at]
+    weights[at] = weight
+    add_multiple(edit weights[..at], -weight, @columns[at][..at])
+  }
+
+  weights
+}
+
+// Returns the least-squares weights of the first `count` columns in a later one.
+pub fn Triangle.regress(self, column: Int, count: Size) -> List<F64> {
+  require count <= column
+
+  @solve(@columns[column][..count])
+}
+
+// Returns the triangle of the columns from `first` on, once the first `count` columns have been
+// regressed out of them.
+pub fn Triangle.residuals(self, first: Int, count: Size) -> Triangle {
+  require count <= first
+
+  Triangle.of(@columns[first..].map(column => {
+    var rest = copy column[count..]
+    rest.grow_to(@columns.size - count, 0.0)
+    rest
+  }))
+}
+
+// Returns the columns of the inverse, each down to its diagonal.
+pub fn Triangle.inverse(self) -> List<List<F64>> {
+  List.filled_by(@columns.size, at => @solve(List.filled(at, 0.0) + [1.0]))
+}
+
+pub inline fn add_multiple(edit total: [F64], weight: F64, values: [F64]) {
+  require total.size == values.size
+
+  for at in 0..total.size { total[at] += weight * values[at] }
+}
