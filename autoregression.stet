@@ -2,9 +2,10 @@
 
 pub module
 
-part dataset
+part dataset, regression, model
 
 import math
+import ./numerics/triangle { Triangle }
 
 // Why a call was refused.
 pub type Problem =
@@ -16,11 +17,16 @@ pub type Problem =
   | not_finite(Observation)
   | constant_series(Text)
   | too_few_periods(Shortfall)
+  | lag_too_long(LagLimit)
+  | redundant_series(Text)
+  | overflow
 
 // One value of one series. Periods count from 0.
 pub data Observation { series: Text, period: Int }
 
 pub data Shortfall { periods: Int, needed: Int }
+
+pub data LagLimit { lag: Int, longest: Int }
 
 Problem is Shown {
   fn text(self) -> Text {
@@ -33,6 +39,9 @@ Problem is Shown {
       :not_finite(at) => "{at.series} isn't a finite number in period {at.period}"
       :constant_series(name) => "{name} never changes"
       :too_few_periods(short) => "{short.needed} periods are needed, and there are {short.periods}"
+      :lag_too_long(limit) => "lag {limit.lag} is too long, as the data allows {limit.longest}"
+      :redundant_series(name) => "{name} follows exactly from the other series or from the past"
+      :overflow => "the answer is too large for a 64-bit float"
     }
   }
 }
@@ -48,4 +57,9 @@ fn refuse_repeats(names: [Text]) {
     if seen.has(name) { fail Problem.repeated_name(name) }
     seen.add(name)
   }
+}
+
+fn finite(value: F64) -> F64 {
+  if not value.is_finite() { fail Problem.overflow }
+  value
 }

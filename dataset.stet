@@ -70,3 +70,6 @@ fn Scale.of(series: Series) -> Scale {
     center: math.sum_of(series.values, value => value / unit) / F64(series.values.size),
   }
 }
+
+// Turns a scaled value back into the user's units.
+fn Scale.level(self, scaled: F64) -> F64 { (scaled + @center) * @unit }

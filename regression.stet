@@ -1,0 +1,97 @@
+// Regresses every series on a constant and the recent past of all of them.
+
+part of autoregression
+
+// Rows are factored this many at a time, so that they stay in the cache, and the lagged copies of a
+// long series are never all in memory.
+const block_rows = 256
+
+// Rounding, in the user's data and in the factoring, is taken to be at most this share of a value.
+const rounding = 1e-13
+
+// The periods whose values a regression explains. Periods count from 0.
+pub data Rows { first: Size, count: Size }
+
+// The columns are a constant, every series one period back, every series two periods back, and so
+// on up to `lag`. Those are the predictors. Last comes every series in the row's own period.
+type Regression { lag: Size, series_count: Size, rows: Rows, triangle: Triangle }
+
+// A series as it was `delay` periods before a row's own.
+type Term { series: Int, delay: Int }
+
+// Returns the longest lag that there are enough periods for. Each step of lag uses up a row, and
+// adds a predictor for every series. There also has to be a row to spare for every series, or their
+// shocks couldn't be told apart.
+pub fn Dataset.longest_lag(self) -> Int { @periods / (@order.size + 1) - 1 }
+
+// Uses every period that has `lag` periods before it.
+fn Dataset.regress(self, lag: Size) -> Regression {
+  if lag > @longest_lag() {
+    fail Problem.lag_too_long(LagLimit { lag, longest: @longest_lag() })
+  }
+
+  terms = @terms(lag)
+  var triangle = Triangle(1 + terms.size)
+  for start in lag..@periods by block_rows {
+    end = min(start + block_rows, @periods)
+    var block: List<List<F64>> = [List.filled(end - start, 1.0)]
+    for term in terms {
+      block.push(copy @scaled[term.series][start - term.delay..end - term.delay])
+    }
+
+    triangle.absorb(block)
+  }
+
+  rows = Rows { first: lag, count: @periods - lag }
+  if @first_redundant(terms, triangle, rows) is some(term) {
+    fail Problem.redundant_series(@order[term.series])
+  }
+
+  Regression { lag, series_count: @order.size, rows, triangle }
+}
+
+// Returns what's in each column after the constant.
+fn Dataset.terms(self, lag: Size) -> List<Term> {
+  var terms = List<Term>()
+  for delay in List.filled_by(lag, at => at + 1) + [0] {
+    for series in 0..@order.size { terms.push(Term { series, delay }) }
+  }
+
+  terms
+}
+
+// Finds a term that the ones before it explain so well that what's left could be rounding. Its
+// weights, or its shock, would mean nothing.
+//
+// A column of the inverse mixes the terms up to its own into a column of length 1, so it shows how
+// much their rounding is magnified. That grows with a series' distance from zero, which is why the
+// diagonal alone won't do.
+fn Dataset.first_redundant(self, terms: [Term], triangle: Triangle, rows: Rows) -> Term? {
+  magnitudes = terms.map(term => @scales[term.series].center.abs() + 2.0)
+  inverse = triangle.inverse()
+  for at, term in terms {
+    mix = inverse[at + 1][1..]
+    magnified = math.sum_of_pairs(mix, magnitudes[..=at], (weight, size) => weight.abs() * size)
+    if not (magnified * rounding * F64(rows.count).sqrt() < 1.0) { return term }
+  }
+
+  none
+}
+
+// Counts the predictors that reach back no further than `lag`.
+fn Regression.predictor_count(self, lag: Size) -> Int { 1 + lag * @series_count }
+
+// Returns the column of a series in the row's own period.
+fn Regression.outcome(self, series: Int) -> Int { @predictor_count(@lag) + series }
+
+fn Regression.degrees_of_freedom(self) -> Int { @rows.count - @predictor_count(@lag) }
+
+// Returns the constant in a series' equation, and then the weight of each other predictor.
+fn Regression.weights(self, series: Int) -> List<F64> {
+  @triangle.regress(@outcome(series), @predictor_count(@lag))
+}
+
+// Returns the triangle of what the predictors up to `lag` leave unexplained in each series.
+fn Regression.residuals(self, lag: Size) -> Triangle {
+  @triangle.residuals(@outcome(0), @predictor_count(lag))
+}

@@ -1,0 +1,61 @@
+// A slow, plain version, from the textbook formulas. It shares no code with the package. It works
+// in the user's units and solves the normal equations, so it's only good for well-behaved data.
+
+pub type Matrix = List<List<F64>>
+
+pub fn matrix(rows: Size, columns: Size, entry: fn(Int, Int) -> F64) -> Matrix {
+  List.filled_by(rows, i => List.filled_by(columns, j => entry(i, j)))
+}
+
+pub fn total(count: Size, term: fn(Int) -> F64) -> F64 {
+  var sum = 0.0
+  for at in 0..count { sum += term(at) }
+  sum
+}
+
+pub fn transposed(a: Matrix) -> Matrix { matrix(a[0].size, a.size, (i, j) => a[j][i]) }
+
+pub fn product(a: Matrix, b: Matrix) -> Matrix {
+  matrix(a.size, b[0].size, (i, j) => total(b.size, k => a[i][k] * b[k][j]))
+}
+
+// Returns x such that a x = b, by Gauss-Jordan elimination.
+pub fn solved(a: Matrix, b: Matrix) -> Matrix {
+  var rows = List.filled_by(a.size, i => a[i] + b[i])
+  for i in 0..a.size {
+    rows.swap(i, i + (rows[i..].find_max_by(row => row[i].abs()) else panic("no rows are left")))
+    pivot = rows[i].map(value => value / rows[i][i])
+    rows = matrix(a.size, pivot.size, (r, c) => rows[r][c] - rows[r][i] * pivot[c])
+    rows[i] = pivot
+  }
+
+  rows.map(row => copy row[a.size..])
+}
+
+// `weights` has a column for each series, and `squares` has the residuals' sums of products.
+pub data Fit { lag: Size, rows: Size, weights: Matrix, squares: Matrix }
+
+// Explains the periods from `first` on.
+pub fn fit(columns: Matrix, lag: Size, first: Size) -> Fit {
+  count = columns.size
+  rows = columns[0].size - first
+  y = matrix(rows, count, (row, series) => columns[series][first + row])
+  x = matrix(rows, 1 + count * lag, (row, at) => {
+    if at == 0 {
+      1.0
+    } else {
+      columns[(at - 1) % count][first + row - 1 - (at - 1) / count]
+    }
+  })
+
+  weights = solved(product(transposed(x), x), product(transposed(x), y))
+  fitted = product(x, weights)
+  residuals = matrix(rows, count, (row, series) => y[row][series] - fitted[row][series])
+  Fit { lag, rows, weights, squares: product(transposed(residuals), residuals) }
+}
+
+// Returns the weights at one delay, with a row for each effect and a column for each cause.
+pub fn Fit.slopes(self, delay: Int) -> Matrix {
+  count = @squares.size
+  matrix(count, count, (effect, cause) => @weights[1 + (delay - 1) * count + cause][effect])
+}

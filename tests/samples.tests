@@ -1,0 +1,47 @@
+// Made-up series for the tests.
+import autoregression { Dataset, Series }
+import random
+
+// Enough to draw a random system and a history of it.
+pub data Sample { seed: u64, series_count: SeriesCount, lag: Lag, extra_periods: ExtraPeriods }
+
+pub type SeriesCount = Int where 1 <= it <= 3
+pub type Lag = Int where 0 <= it <= 3
+
+// The longest samples take more than one block of rows.
+pub type ExtraPeriods = Int where 0 <= it <= 300
+
+// The series have different sizes and levels, and their surprises are correlated.
+pub fn Sample.columns(self) -> List<List<F64>> {
+  var rng = random.new(@seed)
+  count = @series_count
+  weights = List.filled_by(count, _ => List.filled_by(count * 2, _ => (rng.float() - 0.5) / 3.0))
+  var columns = List.filled(count, List.filled(2, 0.0))
+  for period in 2..30 + @extra_periods {
+    common = rng.normal()
+    for series in 0..count {
+      var value = common + rng.normal()
+      for at, weight in weights[series] { value += weight * columns[at / 2][period - 1 - at % 2] }
+      columns[series].push(value)
+    }
+  }
+
+  List.filled_by(count, at => columns[at].map(value => (value + 3.0) * F64(1 + 4 * at)))
+}
+
+pub fn Sample.dataset(self) -> Dataset { dataset_of(@columns()) }
+
+// Names the columns s0, s1 and so on, and states that order.
+pub fn dataset_of(columns: [List<F64>]) -> Dataset {
+  series = List.filled_by(columns.size, at => Series { name: "s{at}", values: columns[at] })
+  Dataset(series, order: series.map(each => each.name))
+}
+
+pub fn noise(seed: u64, periods: Size) -> List<F64> {
+  var rng = random.new(seed)
+  List.filled_by(periods, _ => rng.normal())
+}
+
+pub fn expect_near(actual: F64, expected: F64, tolerance: F64 = 1e-9) {
+  expect actual.is_near(expected, tolerance * (1.0 + expected.abs()))
+}
