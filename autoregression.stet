@@ -2,7 +2,7 @@
 
 pub module
 
-part dataset, regression, model
+part dataset, regression, model, lags
 
 import math
 import ./numerics/triangle { Triangle }

@@ -3,3 +3,10 @@ test "series of any size are scaled to between -2 and 2" {
   dataset = Dataset([Series { name: "a", values: [low, high, high, low] }], ["a"])
   expect dataset.scaled[0].all(value => 0.5 <= value.abs() <= 2.0)
 }
+
+test "a tie goes to the shorter lag" {
+  scores = [2.0, 1.0, 1.0]
+  candidates =
+    List.filled_by(3, lag => Candidate { lag, aic: 0.0, bic: scores[lag], hannan_quinn: 0.0 })
+  expect LagComparison { rows: Rows { first: 2, count: 9 }, candidates }.best(:bic) == 1
+}

@@ -59,3 +59,19 @@ pub fn Fit.slopes(self, delay: Int) -> Matrix {
   count = @squares.size
   matrix(count, count, (effect, cause) => @weights[1 + (delay - 1) * count + cause][effect])
 }
+
+// Expands along the first row.
+pub fn determinant(a: Matrix) -> F64 {
+  if a.is_empty() { return 1.0 }
+  total(a.size, skipped => {
+    minor = matrix(a.size - 1, a.size - 1, (i, j) => a[i + 1][if j < skipped { j } else { j + 1 }])
+    F64(-1).powi(skipped) * a[0][skipped] * determinant(minor)
+  })
+}
+
+// Returns an information criterion that charges `penalty` for each coefficient.
+pub fn Fit.score(self, penalty: F64) -> F64 {
+  count = @squares.size
+  covariance = matrix(count, count, (i, j) => @squares[i][j] / F64(@rows))
+  determinant(covariance).ln() + penalty * F64(count * (1 + count * @lag)) / F64(@rows)
+}
