@@ -2,9 +2,10 @@
 
 pub module
 
-part dataset, regression, model, lags
+part dataset, regression, lags, model, dynamics, stability
 
 import math
+import ./numerics/eigenvalues
 import ./numerics/triangle { Triangle }
 
 // Why a call was refused.
@@ -19,6 +20,7 @@ pub type Problem =
   | too_few_periods(Shortfall)
   | lag_too_long(LagLimit)
   | redundant_series(Text)
+  | roots_not_found
   | overflow
 
 // One value of one series. Periods count from 0.
@@ -41,6 +43,7 @@ Problem is Shown {
       :too_few_periods(short) => "{short.needed} periods are needed, and there are {short.periods}"
       :lag_too_long(limit) => "lag {limit.lag} is too long, as the data allows {limit.longest}"
       :redundant_series(name) => "{name} follows exactly from the other series or from the past"
+      :roots_not_found => "the search for the system's roots didn't converge"
       :overflow => "the answer is too large for a 64-bit float"
     }
   }

@@ -6,33 +6,36 @@ pub type Model {
   pub readonly order: List<Text>,
   pub readonly lag: Size,
   pub readonly rows: Rows,
-  scales: List<Scale>,
 
-  // These are in scaled units. A series' slopes are the weights of every series one period back,
-  // then of every series two periods back, and so on.
-  constants: List<F64>,
-  slopes: List<List<F64>>,
+  // The moduli of the companion matrix's eigenvalues, largest first. Each is the factor by which
+  // one pattern of movement grows or shrinks in a period.
+  pub readonly root_moduli: List<F64>,
+  scales: List<Scale>,
+  regression: Regression,
+  dynamics: Dynamics,
 }
 
 // Regresses each series on a constant and the last `lag` values of all of them, by least squares.
 pub fn Dataset.fit(self, lag: Size) -> Model fails Problem {
   regression = @regress(lag)
-  weights = List.filled_by(@order.size, series => regression.weights(series))
+  dynamics = Dynamics.of(regression)
   Model {
     order: @order,
     lag,
     rows: regression.rows,
+    root_moduli: dynamics.root_moduli(),
     scales: @scales,
-    constants: weights.map(each => each[0]),
-    slopes: weights.map(each => copy each[1..]),
+    regression,
+    dynamics,
   }
 }
 
 // Returns the constant in a series' equation.
 pub fn Model.constant(self, series: Str) -> F64 fails Problem {
   at = position(@order, series)
-  centers = List.filled_by(@slopes[at].size, slot => @scales[slot % @order.size].center)
-  finite(@scales[at].level(@constants[at] - math.dot(@slopes[at], centers)))
+  weights = @regression.weights(at)
+  centers = List.filled_by(weights.size - 1, slot => @scales[slot % @order.size].center)
+  finite(@scales[at].level(weights[0] - math.dot(weights[1..], centers)))
 }
 
 // Returns the weights of the cause's past values in the effect's equation, from one period back.
@@ -40,5 +43,6 @@ pub fn Model.coefficients(self, cause: Str, effect: Str) -> List<F64> fails Prob
   from = position(@order, cause)
   to = position(@order, effect)
   ratio = @scales[to].unit / @scales[from].unit
-  List.filled_by(@lag, back => finite(@slopes[to][back * @order.size + from] * ratio))
+  weights = @regression.weights(to)
+  List.filled_by(@lag, back => finite(weights[@regression.predictor(from, back + 1)] * ratio))
 }

@@ -81,6 +81,11 @@ fn Dataset.first_redundant(self, terms: [Term], triangle: Triangle, rows: Rows) 
 // Counts the predictors that reach back no further than `lag`.
 fn Regression.predictor_count(self, lag: Size) -> Int { 1 + lag * @series_count }
 
+// Returns the column of a series, `delay` periods back.
+fn Regression.predictor(self, series: Int, delay: Int) -> Int {
+  1 + (delay - 1) * @series_count + series
+}
+
 // Returns the column of a series in the row's own period.
 fn Regression.outcome(self, series: Int) -> Int { @predictor_count(@lag) + series }
 

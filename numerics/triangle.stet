@@ -61,6 +61,22 @@ pub fn Triangle.solve(self, target: [F64]) -> List<F64> {
   weights
 }
 
+// Returns the row whose dot products with the first `row.size` columns are `row`. In these
+// coordinates, the columns of the absorbed rows are at right angles, and each has length 1.
+pub fn Triangle.coordinates(self, take row: List<F64>) -> List<F64> {
+  require row.size <= @columns.size
+
+  for at in 0..row.size {
+    row[at] = (row[at] - math.dot(row[..at], @columns[at][..at])) / @columns[at][at]
+  }
+
+  row
+}
+
+pub fn Triangle.entry(self, row: Int, column: Int) -> F64 {
+  if row <= column { @columns[column][row] } else { 0.0 }
+}
+
 // Returns the least-squares weights of the first `count` columns in a later one.
 pub fn Triangle.regress(self, column: Int, count: Size) -> List<F64> {
   require count <= column

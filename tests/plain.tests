@@ -75,3 +75,22 @@ pub fn Fit.score(self, penalty: F64) -> F64 {
   covariance = matrix(count, count, (i, j) => @squares[i][j] / F64(@rows))
   determinant(covariance).ln() + penalty * F64(count * (1 + count * @lag)) / F64(@rows)
 }
+
+// Returns the largest root's modulus, as the rate at which powers of the companion matrix grow.
+pub fn Fit.growth_rate(self) -> F64 {
+  count = @squares.size
+  size = count * @lag
+  var log_rate = 0.0
+  var power = matrix(size, size, (i, j) => {
+    if i < count { @weights[1 + j][i] } else if i == j + count { 1.0 } else { 0.0 }
+  })
+
+  for squarings in 0..40 {
+    norm = total(size, i => total(size, j => power[i][j].abs()))
+    log_rate += norm.ln() / F64(2).powi(squarings)
+    shrunk = matrix(size, size, (i, j) => power[i][j] / norm)
+    power = product(shrunk, shrunk)
+  }
+
+  log_rate.exp()
+}

@@ -45,3 +45,10 @@ pub fn noise(seed: u64, periods: Size) -> List<F64> {
 pub fn expect_near(actual: F64, expected: F64, tolerance: F64 = 1e-9) {
   expect actual.is_near(expected, tolerance * (1.0 + expected.abs()))
 }
+
+// Each value is `factor` times the one before, plus noise.
+pub fn growing(seed: u64, periods: Size, factor: F64) -> List<F64> {
+  var values = noise(seed, periods)
+  for at in 1..periods { values[at] += factor * values[at - 1] }
+  values
+}
