@@ -2,11 +2,11 @@
 
 pub module
 
-part dataset, regression, lags, model, dynamics, stability
+part dataset, regression, lags, model, dynamics, stability, responses
 
 import math
 import ./numerics/eigenvalues
-import ./numerics/triangle { Triangle }
+import ./numerics/triangle { Triangle, add_multiple }
 
 // Why a call was refused.
 pub type Problem =

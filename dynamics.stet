@@ -11,22 +11,32 @@ part of autoregression
 
 type State = List<F64>
 
-// Row i of `transition` is what one unit of a state's entry i becomes a period later.
-type Dynamics { transition: List<State> }
+type Dynamics {
+  // Row i is what one unit of a state's entry i becomes a period later.
+  transition: List<State>,
+
+  // A series' fitted value is the dot product of its loadings and the state.
+  loadings: List<List<F64>>,
+
+  // For each shock, its immediate effect on every series, and what it adds to the next state.
+  impacts: List<List<F64>>,
+  shocked: List<State>,
+}
 
 fn Dynamics.of(regression: Regression) -> Dynamics {
   triangle = regression.triangle
   size = regression.predictor_count(regression.lag)
+  loadings = triangle.columns[size..].map(column => copy column[..size])
 
-  // A row of the triangle is the predictors and fitted values of a state with a single 1 in it.
+  // A row of the triangle holds the predictors of a state that has a single 1 in it.
   transition = List.filled_by(size, row => {
     predictors = List.filled_by(size, column => triangle.entry(row, column))
-    fitted =
-      List.filled_by(regression.series_count, at => triangle.entry(row, regression.outcome(at)))
-    triangle.coordinates(shifted(predictors, fitted))
+    triangle.coordinates(shifted(predictors, loadings.map(each => each[row])))
   })
 
-  Dynamics { transition }
+  impacts = regression.impacts()
+  shocked = impacts.map(impact => triangle.coordinates(shifted(List.filled(size, 0.0), impact)))
+  Dynamics { transition, loadings, impacts, shocked }
 }
 
 // Returns the next period's predictors: `newest` comes in, and the oldest values drop out.
@@ -41,4 +51,24 @@ fn Dynamics.feedback(self) -> List<List<F64>> { @transition[1..].map(row => copy
 
 fn Dynamics.root_moduli(self) -> List<F64> {
   eigenvalues.moduli(@feedback()) else fail Problem.roots_not_found
+}
+
+// Returns every series' fitted value in each period from `start` on, with no further shocks.
+fn Dynamics.project(self, start: State, periods: Size) -> List<List<F64>> {
+  var state = start, values = List<List<F64>>()
+  for _ in 0..periods {
+    values.push(@loadings.map(loading => math.dot(loading, state)))
+    var next = List.filled(state.size, 0.0)
+    for at, weight in state { add_multiple(edit next, weight, @transition[at]) }
+    state = next
+  }
+
+  values
+}
+
+// Returns how far each shock moves each series, by shock, then period, then series.
+fn Dynamics.responses(self, periods: Size) -> List<List<List<F64>>> {
+  List.filled_by(@impacts.size, shock => {
+    if periods == 0 { [] } else { [@impacts[shock]] + @project(@shocked[shock], periods - 1) }
+  })
 }

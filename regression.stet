@@ -100,3 +100,12 @@ fn Regression.weights(self, series: Int) -> List<F64> {
 fn Regression.residuals(self, lag: Size) -> Triangle {
   @triangle.residuals(@outcome(0), @predictor_count(lag))
 }
+
+// Returns each shock's immediate effect on every series. That's the Cholesky factor of the
+// residuals' covariance, which the triangle already holds, so the covariance is never formed.
+fn Regression.impacts(self) -> List<List<F64>> {
+  divisor = F64(@degrees_of_freedom()).sqrt()
+  List.filled_by(@series_count, shock => List.filled_by(@series_count, series => {
+    @triangle.entry(@outcome(shock), @outcome(series)) / divisor
+  }))
+}

@@ -94,3 +94,38 @@ pub fn Fit.growth_rate(self) -> F64 {
 
   log_rate.exp()
 }
+
+pub fn Fit.covariance(self) -> Matrix {
+  count = @squares.size
+  matrix(count, count, (i, j) => @squares[i][j] / F64(@rows - 1 - count * @lag))
+}
+
+pub fn cholesky(a: Matrix) -> Matrix {
+  var lower = matrix(a.size, a.size, (_, _) => 0.0)
+  for i in 0..a.size {
+    for j in 0..=i {
+      rest = a[i][j] - total(j, k => lower[i][k] * lower[j][k])
+      lower[i][j] = if i == j { rest.sqrt() } else { rest / lower[j][j] }
+    }
+  }
+
+  lower
+}
+
+// Returns the moving-average matrices: the effect of a surprise of 1, each period after it.
+pub fn Fit.multipliers(self, periods: Size) -> List<Matrix> {
+  count = @squares.size
+  var found: List<Matrix> = [matrix(count, count, (i, j) => if i == j { 1.0 } else { 0.0 })]
+  for period in 1..periods {
+    parts =
+      List.filled_by(min(period, @lag), at => product(@slopes(at + 1), found[period - 1 - at]))
+    found.push(matrix(count, count, (i, j) => total(parts.size, at => parts[at][i][j])))
+  }
+
+  found
+}
+
+// Each matrix has a row for each series and a column for each shock.
+pub fn Fit.responses(self, periods: Size) -> List<Matrix> {
+  @multipliers(periods).map(multiplier => product(multiplier, cholesky(@covariance())))
+}
