@@ -1,4 +1,4 @@
-// Whether a fitted system settles down.
+// Whether a fitted system settles down, and if it does, where.
 
 part of autoregression
 
@@ -9,4 +9,50 @@ const largest_stable_modulus = 0.99999999
 // Whether the effects of every shock die away.
 pub fn Model.is_stable(self) -> Bool {
   @root_moduli.all(modulus => modulus <= largest_stable_modulus)
+}
+
+// Where a stable system ends up. Only `Model.long_run` makes one.
+pub type LongRun { pub readonly order: List<Text>, effects: List<List<F64>>, means: List<F64> }
+
+// Fails with :unstable unless the system settles down. The formulas would still give numbers for an
+// unstable one, but the system never approaches them.
+pub fn Model.long_run(self) -> LongRun fails Problem {
+  if not @is_stable() { fail :unstable(@root_moduli[0]) }
+
+  count = @order.size
+  lasting = @dynamics.lasting_loadings()
+  effects = List.filled_by(count, shock => List.filled_by(count, series => {
+    later = math.dot(@dynamics.shocked[shock][1..], lasting[series])
+    finite((@dynamics.impacts[shock][series] + later) * @scales[series].unit)
+  }))
+
+  // The constant acts like a shock that's repeated in every period.
+  constant = @regression.triangle.coordinates([1.0])[0]
+  means = List.filled_by(count, series => {
+    later = math.dot(@dynamics.transition[0][1..], lasting[series])
+    finite(@scales[series].level(constant * (@dynamics.loadings[series][0] + later)))
+  })
+
+  LongRun { order: @order, effects, means }
+}
+
+// Returns the total of a series' responses to a shock, over all time.
+pub fn LongRun.effect(self, shock: Str, series: Str) -> F64 fails Problem {
+  @effects[position(@order, shock)][position(@order, series)]
+}
+
+// Returns the level that a series' forecasts approach.
+pub fn LongRun.mean(self, series: Str) -> F64 fails Problem { @means[position(@order, series)] }
+
+// Returns loadings that give the total of a series' fitted values over all time, for a state
+// without its constant. With F for the feedback, 1 + F + F^2 + … is the inverse of 1 - F.
+fn Dynamics.lasting_loadings(self) -> List<List<F64>> {
+  feedback = @feedback()
+  size = feedback.size
+  columns = List.filled_by(size, column => List.filled_by(size, row => {
+    (if row == column { 1.0 } else { 0.0 }) - feedback[row][column]
+  }))
+
+  triangle = Triangle.of(columns + @loadings.map(loading => copy loading[1..]))
+  List.filled_by(@loadings.size, series => triangle.regress(size + series, size))
 }

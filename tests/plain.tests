@@ -129,3 +129,13 @@ pub fn Fit.multipliers(self, periods: Size) -> List<Matrix> {
 pub fn Fit.responses(self, periods: Size) -> List<Matrix> {
   @multipliers(periods).map(multiplier => product(multiplier, cholesky(@covariance())))
 }
+
+// Returns (I - A1 - A2 - …)^-1 times `push`.
+pub fn Fit.settled(self, push: Matrix) -> Matrix {
+  count = @squares.size
+  gap = matrix(count, count, (i, j) => {
+    (if i == j { 1.0 } else { 0.0 }) - total(@lag, at => @slopes(at + 1)[i][j])
+  })
+
+  solved(gap, push)
+}

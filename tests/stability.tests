@@ -19,6 +19,7 @@ test "a system that grows, or swings ever wider, is unstable" {
   model = dataset_of([noise(1, 200), growing(2, 200, factor)]).fit(each(1, 3))
   expect_near(model.root_moduli[0], 1.1, tolerance: 1e-6)
   expect not model.is_stable()
+  expect model.long_run() fails :unstable(_)
 }
 
 test "a system can be unstable though no coefficient reaches 1" {
@@ -31,6 +32,7 @@ test "a system can be unstable though no coefficient reaches 1" {
   model = dataset_of([a, b]).fit(1)
   expect_near(model.root_moduli[0], F64(0.8).hypot(0.8), tolerance: 1e-4)
   expect not model.is_stable()
+  expect model.long_run() fails :unstable(_)
 }
 
 // The least-squares slope of these values on the ones before them is exactly 1.
@@ -40,6 +42,7 @@ test "a root of exactly 1 is unstable, whichever way it's rounded" {
   model = dataset_of([values.map(value => value * unit)]).fit(1)
   expect_near(model.root_moduli[0], 1.0, tolerance: 1e-14)
   expect not model.is_stable()
+  expect model.long_run() fails :unstable(_)
 }
 
 // Mixing the series changes the coefficients, here to about a billion, and not the roots.
@@ -50,4 +53,36 @@ test "series that are nearly alike have the roots of the same series unmixed" {
   for at, modulus in dataset_of([a, b]).fit(2).root_moduli {
     expect_near(mixed.root_moduli[at], modulus, tolerance: 1e-4)
   }
+}
+
+test "long-run results are the plain version's, or withheld" (sample: Sample, is_growing: Bool) {
+  var columns = sample.columns()
+  periods = columns[0].size
+  if is_growing {
+    for at in 0..periods { columns[0][at] += F64(1000).pow(F64(at) / F64(periods)) }
+  }
+
+  model = dataset_of(columns).fit(sample.lag)
+  expected = plain.fit(columns, sample.lag, first: sample.lag)
+  if sample.lag > 0 and expected.growth_rate() >= 1.0 {
+    expect model.long_run() fails :unstable(_)
+    return
+  }
+
+  long_run = model.long_run()
+  effects = expected.settled(plain.cholesky(expected.covariance()))
+  means = expected.settled(plain.transposed([expected.weights[0]]))
+  for to, series in model.order {
+    expect_near(long_run.mean(series), means[to][0], tolerance: 1e-6)
+    for from, shock in model.order {
+      expect_near(long_run.effect(shock, series), effects[to][from], tolerance: 1e-6)
+    }
+  }
+}
+
+test "the running total of a response approaches its long-run effect" {
+  model = Sample { seed: 1, series_count: 3, lag: 2, extra_periods: 100 }.dataset().fit(2)
+  (shock, series) = ("s{each(0..3)}", "s{each(0..3)}")
+  total = model.cumulative_responses(200).path(shock, series)[199]
+  expect_near(model.long_run().effect(shock, series), total)
 }
