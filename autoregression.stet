@@ -2,9 +2,10 @@
 
 pub module
 
-part dataset, regression, lags, model, dynamics, stability, responses
+part dataset, regression, lags, model, dynamics, stability, responses, forecast
 
 import math
+import ./numerics/distributions
 import ./numerics/eigenvalues
 import ./numerics/triangle { Triangle, add_multiple }
 

@@ -13,12 +13,18 @@ pub type Model {
   scales: List<Scale>,
   regression: Regression,
   dynamics: Dynamics,
+
+  // The state of the first period after the data.
+  latest: State,
 }
 
 // Regresses each series on a constant and the last `lag` values of all of them, by least squares.
 pub fn Dataset.fit(self, lag: Size) -> Model fails Problem {
   regression = @regress(lag)
   dynamics = Dynamics.of(regression)
+  past = @terms(lag).filter(term => term.delay > 0)
+  predictors = [1.0] + past.map(term => @scaled[term.series][@periods - term.delay])
+  latest = regression.triangle.coordinates(predictors)
   Model {
     order: @order,
     lag,
@@ -27,6 +33,7 @@ pub fn Dataset.fit(self, lag: Size) -> Model fails Problem {
     scales: @scales,
     regression,
     dynamics,
+    latest,
   }
 }
 

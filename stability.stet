@@ -27,7 +27,7 @@ pub fn Model.long_run(self) -> LongRun fails Problem {
   }))
 
   // The constant acts like a shock that's repeated in every period.
-  constant = @regression.triangle.coordinates([1.0])[0]
+  constant = @latest[0]
   means = List.filled_by(count, series => {
     later = math.dot(@dynamics.transition[0][1..], lasting[series])
     finite(@scales[series].level(constant * (@dynamics.loadings[series][0] + later)))

@@ -139,3 +139,26 @@ pub fn Fit.settled(self, push: Matrix) -> Matrix {
 
   solved(gap, push)
 }
+
+// Runs the equations forward, and returns the new values of each series.
+pub fn Fit.forecast(self, columns: Matrix, periods: Size) -> Matrix {
+  var longer = columns
+  known = columns[0].size
+  for now in known..known + periods {
+    for i in 0..columns.size {
+      var value = @weights[0][i]
+      for delay in 1..=@lag {
+        value += total(columns.size, j => @slopes(delay)[i][j] * longer[j][now - delay])
+      }
+
+      longer[i].push(value)
+    }
+  }
+
+  longer.map(column => copy column[known..])
+}
+
+pub fn Fit.error_covariance(self, ahead: Size) -> Matrix {
+  parts = @multipliers(ahead).map(each => product(product(each, @covariance()), transposed(each)))
+  matrix(@squares.size, @squares.size, (i, j) => total(ahead, at => parts[at][i][j]))
+}

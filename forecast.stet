@@ -1,0 +1,64 @@
+// Forecasts all the series together.
+
+part of autoregression
+
+// The numbers are in scaled units, by period and then by series.
+pub type Forecast {
+  pub readonly order: List<Text>,
+  scales: List<Scale>,
+  means: List<List<F64>>,
+  covariances: List<List<List<F64>>>,
+}
+
+// The error counts the shocks that are still to come, and takes the fitted equations as exact.
+pub data Estimate { mean: F64, standard_error: F64 }
+
+pub type Coverage = distributions.Coverage
+
+// Forecasts the periods that follow the data.
+pub fn Model.forecast(self, periods: Size) -> Forecast {
+  count = @order.size
+  responses = @dynamics.responses(periods)
+
+  // Each further period adds the errors of one more round of shocks.
+  var covariance = List.filled(count, List.filled(count, 0.0))
+  var covariances = List<List<List<F64>>>()
+  for period in 0..periods {
+    for of_shock in responses {
+      moves = of_shock[period]
+      for series, move in moves { add_multiple(edit covariance[series], move, moves) }
+    }
+
+    covariances.push(covariance)
+  }
+
+  Forecast {
+    order: @order,
+    scales: @scales,
+    means: @dynamics.project(@latest, periods),
+    covariances,
+  }
+}
+
+// Returns one series' forecasts, starting with the period after the data.
+pub fn Forecast.path(self, series: Str) -> List<Estimate> fails Problem {
+  at = position(@order, series)
+  List.filled_by(@means.size, period => Estimate {
+    mean: finite(@scales[at].level(@means[period][at])),
+    standard_error: finite(@covariances[period][at][at].sqrt() * @scales[at].unit),
+  })
+}
+
+// Returns the covariance of two series' forecast errors in each period.
+pub fn Forecast.covariance(self, first: Str, second: Str) -> List<F64> fails Problem {
+  a = position(@order, first)
+  b = position(@order, second)
+  @covariances.map(matrix => finite(matrix[a][b] * (@scales[a].unit * @scales[b].unit)))
+}
+
+// Returns the low and high ends of the range that holds the outcome with this probability, if the
+// shocks are normally distributed.
+pub fn Estimate.interval(self, coverage: Coverage = 0.95) -> (F64, F64) fails Problem {
+  reach = distributions.normal_half_width(coverage) * @standard_error
+  (finite(@mean - reach), finite(@mean + reach))
+}

@@ -1,0 +1,53 @@
+import autoregression { Estimate }
+import ./plain
+import ./samples { Sample, dataset_of, expect_near, growing }
+
+test "the forecasts and their errors are those of the plain version" (sample: Sample) {
+  forecast = sample.dataset().fit(sample.lag).forecast(6)
+  expected = plain.fit(sample.columns(), sample.lag, first: sample.lag)
+  means = expected.forecast(sample.columns(), 6)
+  for period in 0..6 {
+    covariance = expected.error_covariance(period + 1)
+    for i, series in forecast.order {
+      estimate = forecast.path(series)[period]
+      expect_near(estimate.mean, means[i][period])
+      expect_near(estimate.standard_error, covariance[i][i].sqrt())
+      for j, other in forecast.order {
+        expect_near(forecast.covariance(series, other)[period], covariance[i][j])
+      }
+    }
+  }
+}
+
+test "forecasts approach the long-run means" {
+  model = Sample { seed: 1, series_count: 3, lag: 2, extra_periods: 100 }.dataset().fit(2)
+  series = "s{each(0..3)}"
+  expect_near(model.forecast(200).path(series)[199].mean, model.long_run().mean(series))
+}
+
+test "about 90% of outcomes fall in their 90% intervals" {
+  var inside = 0
+  for seed in 0..400 {
+    values = growing(u64(seed), 203, 0.8)
+    (low, high) = dataset_of([copy values[..200]]).fit(1).forecast(3).path("s0")[2].interval(0.9)
+    if low <= values[202] <= high { inside += 1 }
+  }
+
+  expect 340 <= inside <= 375
+}
+
+test "an interval covers 95% by default" {
+  (low, high) = Estimate { mean: 10.0, standard_error: 2.0 }.interval()
+  expect low.is_near(6.08, 1e-3) and high.is_near(13.92, 1e-3)
+}
+
+test "only the numbers that overflow are refused" {
+  huge = dataset_of([growing(1, 50, 0.5).map(value => value * 1e200)]).fit(1).forecast(3)
+  expect huge.path("s0") succeeds
+  expect huge.covariance("s0", "s0") fails :overflow
+
+  unstable = dataset_of([growing(1, 100, 1.1)]).fit(1)
+  expect unstable.forecast(0).path("s0").is_empty()
+  expect unstable.forecast(100).path("s0") succeeds
+  expect unstable.forecast(10_000).path("s0") fails :overflow
+}
