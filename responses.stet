@@ -36,3 +36,21 @@ pub fn Model.cumulative_responses(self, periods: Size) -> ShockPaths fails Probl
 
   totals
 }
+
+// Returns each shock's share of the variance of each series' forecast error. A path starts with the
+// forecast for one period ahead.
+pub fn Model.error_shares(self, periods: Size) -> ShockPaths fails Problem {
+  count = @order.size
+  responses = @dynamics.responses(periods)
+  var paths = List.filled(count, List.filled(count, List<F64>()))
+  for series in 0..count {
+    var variances = List.filled(count, 0.0)
+    for period in 0..periods {
+      for shock, edit variance in variances { variance += responses[shock][period][series].powi(2) }
+      total = finite(variances.sum())
+      for shock, variance in variances { paths[shock][series].push(finite(variance / total)) }
+    }
+  }
+
+  ShockPaths { order: @order, paths }
+}
