@@ -2,7 +2,7 @@
 
 pub module
 
-part dataset, regression, lags, model, dynamics, stability, responses, forecast
+part dataset, regression, lags, model, dynamics, stability, responses, forecast, prediction
 
 import math
 import ./numerics/distributions
@@ -21,6 +21,7 @@ pub type Problem =
   | too_few_periods(Shortfall)
   | lag_too_long(LagLimit)
   | redundant_series(Text)
+  | nothing_to_test
   | unstable(F64)  // It holds the modulus of the largest root.
   | roots_not_found
   | overflow
@@ -45,6 +46,7 @@ Problem is Shown {
       :too_few_periods(short) => "{short.needed} periods are needed, and there are {short.periods}"
       :lag_too_long(limit) => "lag {limit.lag} is too long, as the data allows {limit.longest}"
       :redundant_series(name) => "{name} follows exactly from the other series or from the past"
+      :nothing_to_test => "a test needs at least one cause, and a lag of at least 1"
       :unstable(modulus) => "the system doesn't settle down, as it has a root of size {modulus}"
       :roots_not_found => "the search for the system's roots didn't converge"
       :overflow => "the answer is too large for a 64-bit float"

@@ -36,15 +36,18 @@ pub fn solved(a: Matrix, b: Matrix) -> Matrix {
 pub data Fit { lag: Size, rows: Size, weights: Matrix, squares: Matrix }
 
 // Explains the periods from `first` on.
-pub fn fit(columns: Matrix, lag: Size, first: Size) -> Fit {
+pub fn fit(columns: Matrix, lag: Size, first: Size) -> Fit { fit_on(columns, columns, lag, first) }
+
+// Uses only the past of `causes`.
+pub fn fit_on(causes: Matrix, columns: Matrix, lag: Size, first: Size) -> Fit {
   count = columns.size
   rows = columns[0].size - first
   y = matrix(rows, count, (row, series) => columns[series][first + row])
-  x = matrix(rows, 1 + count * lag, (row, at) => {
+  x = matrix(rows, 1 + causes.size * lag, (row, at) => {
     if at == 0 {
       1.0
     } else {
-      columns[(at - 1) % count][first + row - 1 - (at - 1) / count]
+      causes[(at - 1) % causes.size][first + row - 1 - (at - 1) / causes.size]
     }
   })
 
