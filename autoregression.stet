@@ -60,10 +60,18 @@ fn position(order: [Text], name: Str) -> Int {
 }
 
 fn refuse_repeats(names: [Text]) {
-  var seen = Set<Text>()
-  for name in names {
-    if seen.has(name) { fail Problem.repeated_name(name) }
-    seen.add(name)
+  claim succeeds == are_distinct(names)
+
+  for at, name in names {
+    invariant are_distinct(names[..at])
+
+    if names[..at].has(name) { fail Problem.repeated_name(name) }
+  }
+}
+
+spec fn are_distinct(names: [Text]) -> Bool {
+  every i in 0..names.size {
+    every j in 0..i { names[i] != names[j] }
   }
 }
 

@@ -23,6 +23,11 @@ type Scale { unit: F64, center: F64 }
 // `order` names every series once. Within one period, a shock to a series can move those that come
 // after it, and never those that come before it.
 pub fn Dataset.new(series: [Series], order: [Text]) -> Dataset fails Problem {
+  claim if succeeds { result.order == order and are_distinct(order) }
+  claim if succeeds {
+    every each in series { each.values.size == result.periods }
+  }
+
   first = series.first() else fail :no_series
   periods = first.values.size
   if series.first_where(each => each.values.size != periods) is some(odd) {

@@ -22,6 +22,7 @@ type Dynamics {
   impacts: List<List<F64>>,
   shocked: List<State>,
 }
+  claim runs_forward(@impacts)
 
 fn Dynamics.of(regression: Regression) -> Dynamics {
   triangle = regression.triangle
@@ -68,6 +69,11 @@ fn Dynamics.project(self, start: State, periods: Size) -> List<List<F64>> {
 
 // Returns how far each shock moves each series, by shock, then period, then series.
 fn Dynamics.responses(self, periods: Size) -> List<List<List<F64>>> {
+  claim result.size == @impacts.size
+  claim if periods > 0 {
+    every shock, path in result { path.size > 0 and identical(path[0], @impacts[shock]) }
+  }
+
   List.filled_by(@impacts.size, shock => {
     if periods == 0 { [] } else { [@impacts[shock]] + @project(@shocked[shock], periods - 1) }
   })

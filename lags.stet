@@ -15,6 +15,20 @@ pub type LagComparison { pub readonly rows: Rows, pub readonly candidates: List<
 
 // Scores every lag from 0 to `max_lag`, on the periods that have `max_lag` periods before them.
 pub fn Dataset.compare_lags(self, max_lag: Size) -> LagComparison fails Problem {
+  claim if succeeds {
+    result.rows.first == max_lag and result.rows.count == @periods - max_lag
+  }
+
+  claim if succeeds { result.candidates.size == max_lag + 1 }
+  claim if succeeds {
+    every lag, candidate in result.candidates { candidate.lag == lag }
+  }
+
+  // Nothing is scored on other rows than those.
+  claim before Regression.candidate(scored, _, _) {
+    scored.rows.first == max_lag and scored.rows.count == @periods - max_lag
+  }
+
   // A shorter lag's predictors are the first few of the longest one's. So one regression holds
   // every candidate, and they can't differ in their rows.
   regression = @regress(max_lag)
@@ -24,6 +38,11 @@ pub fn Dataset.compare_lags(self, max_lag: Size) -> LagComparison fails Problem 
 
 // Returns the lag with the lowest score, or the shortest of those that tie.
 pub fn LagComparison.best(self, criterion: Criterion = :bic) -> Size {
+  claim result < @candidates.size
+  claim every other in @candidates {
+    not (other.score(criterion) < @candidates[result].score(criterion))
+  }
+
   var best = 0
   for lag, candidate in @candidates {
     if candidate.score(criterion) < @candidates[best].score(criterion) { best = lag }

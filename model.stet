@@ -20,6 +20,8 @@ pub type Model {
 
 // Regresses each series on a constant and the last `lag` values of all of them, by least squares.
 pub fn Dataset.fit(self, lag: Size) -> Model fails Problem {
+  claim if succeeds { result.order == @order and result.lag == lag }
+
   regression = @regress(lag)
   dynamics = Dynamics.of(regression)
   past = @terms(lag).filter(term => term.delay > 0)

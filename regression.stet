@@ -26,13 +26,19 @@ pub fn Dataset.longest_lag(self) -> Int { @periods / (@order.size + 1) - 1 }
 
 // Uses every period that has `lag` periods before it.
 fn Dataset.regress(self, lag: Size) -> Regression {
+  claim if succeeds { result.lag == lag and result.series_count == @order.size }
+  claim if succeeds {
+    result.rows.first == lag and result.rows.count == @periods - lag
+  }
+
   if lag > @longest_lag() {
     fail Problem.lag_too_long(LagLimit { lag, longest: @longest_lag() })
   }
 
+  rows = Rows { first: lag, count: @periods - lag }
   terms = @terms(lag)
   var triangle = Triangle(1 + terms.size)
-  for start in lag..@periods by block_rows {
+  for start in rows.first..@periods by block_rows {
     end = min(start + block_rows, @periods)
     var block: List<List<F64>> = [List.filled(end - start, 1.0)]
     for term in terms {
@@ -42,7 +48,6 @@ fn Dataset.regress(self, lag: Size) -> Regression {
     triangle.absorb(block)
   }
 
-  rows = Rows { first: lag, count: @periods - lag }
   if @first_redundant(terms, triangle, rows) is some(term) {
     fail Problem.redundant_series(@order[term.series])
   }
@@ -104,8 +109,18 @@ fn Regression.residuals(self, lag: Size) -> Triangle {
 // Returns each shock's immediate effect on every series. That's the Cholesky factor of the
 // residuals' covariance, which the triangle already holds, so the covariance is never formed.
 fn Regression.impacts(self) -> List<List<F64>> {
+  claim runs_forward(result)
+
   divisor = F64(@degrees_of_freedom()).sqrt()
   List.filled_by(@series_count, shock => List.filled_by(@series_count, series => {
-    @triangle.entry(@outcome(shock), @outcome(series)) / divisor
+    if series < shock { return 0.0 }
+    @triangle.columns[@outcome(series)][@outcome(shock)] / divisor
   }))
+}
+
+// No shock has an immediate effect on a series before its own.
+spec fn runs_forward(impacts: [List<F64>]) -> Bool {
+  every shock, impact in impacts {
+    impact.size == impacts.size and every series in 0..shock { impact[series] == 0.0 }
+  }
 }

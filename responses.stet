@@ -16,12 +16,29 @@ pub fn ShockPaths.path(self, shock: Str, series: Str) -> List<F64> fails Problem
 // Returns how far each shock moves each series, in that series' units. A path starts with the
 // period of the shock itself.
 pub fn Model.responses(self, periods: Size) -> ShockPaths fails Problem {
-  scaled = @dynamics.responses(periods)
-  paths = List.filled_by(@order.size, shock => List.filled_by(@order.size, series => {
-    List.filled_by(periods, period => finite(scaled[shock][period][series] * @scales[series].unit))
-  }))
+  claim if succeeds { result.order == @order }
+  claim if succeeds and periods > 0 { result.spares_earlier_series() }
 
-  ShockPaths { order: @order, paths }
+  scaled = @dynamics.responses(periods)
+  ShockPaths { order: @order, paths: scaled.map(moves => paths_in_units(moves, @scales)) }
+}
+
+// Turns one shock's scaled moves, by period, into a path for each series in its own units.
+fn paths_in_units(moves: [List<F64>], scales: [Scale]) -> List<List<F64>> {
+  claim if succeeds {
+    result.size == scales.size and every path in result { path.size == moves.size }
+  }
+
+  claim if succeeds and moves.size > 0 {
+    every series, move in moves[0] {
+      if series < scales.size and move == 0.0 { result[series][0] == 0.0 }
+    }
+  }
+
+  List.filled_by(
+    scales.size,
+    series => moves.map(each => finite(each[series] * scales[series].unit)),
+  )
 }
 
 // Returns the running totals of the responses. If the series are changes, these are the effects on
@@ -53,4 +70,12 @@ pub fn Model.error_shares(self, periods: Size) -> ShockPaths fails Problem {
   }
 
   ShockPaths { order: @order, paths }
+}
+
+spec fn ShockPaths.spares_earlier_series(self) -> Bool {
+  every shock, of_shock in @paths {
+    every series, path in of_shock {
+      if series < shock { path.size > 0 and path[0] == 0.0 }
+    }
+  }
 }

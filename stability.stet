@@ -17,6 +17,13 @@ pub type LongRun { pub readonly order: List<Text>, effects: List<List<F64>>, mea
 // Fails with :unstable unless the system settles down. The formulas would still give numbers for an
 // unstable one, but the system never approaches them.
 pub fn Model.long_run(self) -> LongRun fails Problem {
+  claim (fails :unstable(_)) == not @is_stable()
+
+  // Whatever `is_stable` says, a root on or outside the unit circle, or a NaN, gets no answer.
+  claim if succeeds {
+    every modulus in @root_moduli { modulus < 1.0 }
+  }
+
   if not @is_stable() { fail :unstable(@root_moduli[0]) }
 
   count = @order.size
