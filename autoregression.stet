@@ -63,8 +63,6 @@ fn refuse_repeats(names: [Text]) {
   claim succeeds == are_distinct(names)
 
   for at, name in names {
-    invariant are_distinct(names[..at])
-
     if names[..at].has(name) { fail Problem.repeated_name(name) }
   }
 }

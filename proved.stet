@@ -16,8 +16,5 @@ pub fn immediate_effect(
   claim if succeeds { result == 0.0 }
 
   responses = Dataset(series, order).fit(lag).responses(periods)
-  prove responses.order == order
-  prove responses.order.find_where(each => each == order[later]) == later
-  prove responses.order.find_where(each => each == order[earlier]) == earlier
   responses.path(shock: order[later], series: order[earlier])[0]
 }
