@@ -13,3 +13,15 @@ SPEC.md is a short brief. These are the choices that the owner is likeliest to w
 4. The numbers I get are those of the least-squares fit to my data, whatever units I use and however I list the series.
 5. The shocks' shares of a series' forecast error are each between 0 and 1, and add up to 1.
 6. Data that can't support a fit is refused with a reason. I never get a NaN or an infinity as an answer.
+
+## Other rules
+- A system is stable if no root is larger than 0.99999999, so that rounding can't pass off a root of 1.
+- Lag 0 is a candidate, and a tie goes to the shorter lag. A model of lag 0 is stable. Its list of prediction tests is empty, and asking it for one test fails.
+- `fit` uses every row that its lag allows, which can be more than the comparison used.
+- A lag needs (series + 1) × (lag + 1) periods.
+- Scores use the residuals' covariance divided by the rows, and count the constants as coefficients. Shocks, forecast errors and tests divide by the rows less the coefficients in one equation.
+- A prediction test is the F test of the effect's own equation. A series may be tested as its own cause.
+- Missing values aren't filled in or skipped, and a constant series is refused.
+- A series is refused as redundant if the others and the past explain it to about 13 digits of the values involved. The one that's named is the first that the terms before it explain. If that happens at `max_lag`, the whole comparison is refused.
+- Names are compared exactly, including their case.
+- A result that's too small for a float becomes 0.

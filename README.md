@@ -1,3 +1,71 @@
 # autoregression
+Fits vector autoregressions to series that move each other, such as orders, stock and prices. It chooses the lag, tests which series help predict which, and checks that the fitted system settles down. It returns joint forecasts, the response to a shock in each series, and each shock's share of forecast error.
 
-Fits vector autoregressions to several series that move each other.
+Add it to your program with `stet add DIR local/autoregression`, where DIR is this folder.
+
+```stet
+import local/autoregression { Dataset, Series }
+
+fn main() {
+  orders = [52.0, 55.0, 49.0, 47.0, 53.0, 58.0, 54.0, 46.0, 45.0, 52.0, 57.0, 56.0, 48.0, 46.0, 50.0]
+  prices = [9.8, 10.3, 10.4, 9.9, 9.5, 10.0, 10.7, 10.6, 9.7, 9.4, 9.8, 10.4, 10.5, 10.1, 9.6]
+
+  // Orders can move prices within a period. Prices can only move orders in later ones.
+  dataset = Dataset(
+    [Series { name: "prices", values: prices }, Series { name: "orders", values: orders }],
+    order: ["orders", "prices"],
+  )
+
+  model = dataset.fit(dataset.compare_lags(max_lag: 2).best())
+  for test in model.prediction_tests() {
+    Console.print("{test.causes[0]} -> {test.effect}: p = {test.p_value.to_fixed(4)}")
+  }
+
+  (low, high) = model.forecast(3).path("orders")[0].interval(0.95)
+  Console.print("next orders: {low.to_fixed(1)} to {high.to_fixed(1)}")
+
+  response = model.responses(4).path(shock: "prices", series: "orders")
+  Console.print("after a price shock: {response.map(move => move.to_fixed(2)).join(" ")}")
+
+  if model.is_stable() {
+    total = model.long_run().effect(shock: "prices", series: "orders")
+    Console.print("in all: {total.to_fixed(2)}")
+  }
+}
+```
+
+demo/main.stet is a longer program, which prints a full report on a made-up shop.
+
+## The calls
+| Call | What it gives |
+|-|-|
+| `Dataset(series, order)` | Checked series, oldest value first. `order` names each once. Within a period, a shock only moves its own series and those after it. |
+| `dataset.compare_lags(max_lag)` | AIC, BIC and Hannan-Quinn scores for each lag from 0 up. `.best()` chooses by BIC, or by the criterion that you pass. |
+| `dataset.fit(lag)` | A model, fitted by least squares with a constant. `longest_lag()` is the most that the data allows. |
+| `model.constant(series)`, `model.coefficients(cause, effect)` | The fitted equations. |
+| `model.is_stable()`, `model.root_moduli` | Whether the system settles down, and the sizes of its roots. |
+| `model.prediction_tests()` | A Granger F test for each pair. `test_prediction(causes, effect)` tests several causes together. |
+| `model.forecast(periods)` | `.path(series)` has means, standard errors and intervals. `.covariance(a, b)` says how two series' errors move together. |
+| `model.responses(periods)` | `.path(shock, series)` follows a shock of one standard deviation, starting in its own period. `cumulative_responses` has the running totals. |
+| `model.error_shares(periods)` | `.path(shock, series)` is that shock's share of the series' forecast error variance, starting one period ahead. |
+| `model.long_run()` | `.effect(shock, series)` is the total response, and `.mean(series)` is where forecasts end up. It fails with `:unstable` if the system doesn't settle down. |
+
+A call that can't answer fails with a `Problem`, such as a missing value, a lag that's too long, or a series that follows exactly from the others.
+
+## Reading the results
+- Keep `max_lag` well under `longest_lag()`. With few rows to spare, every criterion favors the longest lag.
+- Series that trend or wander often fit with a root just under 1, which counts as stable. Their p-values and long-run effects aren't reliable, so fit their changes instead.
+- Forecast errors take the fitted equations as exact, so intervals from a short history are too narrow. Responses and shares have no error bands.
+
+A study that makes every call takes about a second for 5 series of a million periods at lag 8, and about three for 40 series of 10,000 periods at lag 12. Finding the roots grows with the cube of series × lag.
+
+## What's proved
+These are about the calls that return an answer. That good data gets one is only tested.
+- A shock's immediate response is exactly zero in every series that's named earlier in the order, from the order that you pass to the number that you read from `responses`.
+- `long_run` fails with `:unstable` exactly when `is_stable()` is false, and never answers if a root that was found has a size of 1 or more. Finding the roots is only tested.
+- Every lag from 0 to `max_lag` is scored, each from a regression whose rows are recorded as the periods from `max_lag` on. No candidate scores lower than the one that `best` picks. That the scores match separate fits on just those rows is only tested.
+
+## What's checked or tested
+Results are checked on every call to be finite, and one that's too large fails with `:overflow`. Indexes are checked as the code runs.
+
+All the arithmetic is only tested. Equations, scores, the largest root, F statistics, forecasts, responses, shares and long-run results are compared with a plain textbook version on generated systems. Eigenvalues and probabilities are compared with values from mpmath. Other tests cover shares adding up to 1, extreme units, series that are nearly alike, odd data, and how often intervals and F tests are right.
