@@ -17,8 +17,11 @@ pub type Dataset {
 
 // All the arithmetic is done on values between -2 and 2, so that no choice of units can make a sum
 // of squares overflow, or let one series drown out another. A user's value is
-// (scaled + center) * unit. The unit is a power of two, so dividing by it loses no digits.
-type Scale { unit: F64, center: F64 }
+// (scaled + center) * unit. The unit is 2^exponent, so dividing by it loses no digits.
+//
+// To apply two units, combine their exponents. Their product or ratio can be out of a float's range
+// when the answer isn't.
+type Scale { unit: F64, exponent: Int, center: F64 }
 
 // `order` names every series once. Within one period, a shock to a series can move those that come
 // after it, and never those that come before it.
@@ -68,10 +71,11 @@ fn Scale.of(series: Series) -> Scale {
   if low == high { fail Problem.constant_series(series.name) }
 
   // The distance between two finite numbers can overflow, and then the largest unit will do.
-  (_, exponent) = min(high - low, F64.max_value()).frexp()
-  unit = F64(1).ldexp(exponent - 1)
+  exponent = min(high - low, F64.max_value()).frexp().1 - 1
+  unit = F64(1).ldexp(exponent)
   Scale {
     unit,
+    exponent,
     center: math.sum_of(series.values, value => value / unit) / F64(series.values.size),
   }
 }

@@ -53,7 +53,8 @@ pub fn Forecast.path(self, series: Str) -> List<Estimate> fails Problem {
 pub fn Forecast.covariance(self, first: Str, second: Str) -> List<F64> fails Problem {
   a = position(@order, first)
   b = position(@order, second)
-  @covariances.map(matrix => finite(matrix[a][b] * (@scales[a].unit * @scales[b].unit)))
+  exponent = @scales[a].exponent + @scales[b].exponent
+  @covariances.map(matrix => finite(matrix[a][b].ldexp(exponent)))
 }
 
 // Returns the low and high ends of the range that holds the outcome with this probability, if the

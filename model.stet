@@ -51,7 +51,10 @@ pub fn Model.constant(self, series: Str) -> F64 fails Problem {
 pub fn Model.coefficients(self, cause: Str, effect: Str) -> List<F64> fails Problem {
   from = position(@order, cause)
   to = position(@order, effect)
-  ratio = @scales[to].unit / @scales[from].unit
+  exponent = @scales[to].exponent - @scales[from].exponent
   weights = @regression.weights(to)
-  List.filled_by(@lag, back => finite(weights[@regression.predictor(from, back + 1)] * ratio))
+  List.filled_by(
+    @lag,
+    back => finite(weights[@regression.predictor(from, back + 1)].ldexp(exponent)),
+  )
 }

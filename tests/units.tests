@@ -1,0 +1,74 @@
+// A change of units changes each answer by just the factor that it should. The factors here are
+// powers of two, which lose no digits, so the answers are compared exactly.
+import autoregression { Model, Problem }
+import ./samples { Sample, dataset_of, growing, noise }
+
+// A series is multiplied by 2 to this power. Two of them together can be far out of a float's
+// range.
+type Exponent = Int where -900 <= it <= 900
+
+fn rescaled(columns: [List<F64>], exponents: [Int]) -> List<List<F64>> {
+  List.filled_by(columns.size, at => columns[at].map(value => value.ldexp(exponents[at])))
+}
+
+// A call has to give the usual numbers times 2^exponent, or overflow if one of those does.
+fn expect_scaled(
+  usual: Model,
+  changed: Model,
+  exponent: Int,
+  call: fn(Model) -> List<F64> fails Problem,
+) {
+  expected = call(usual).map(value => value.ldexp(exponent))
+  if expected.all(value => value.is_finite()) {
+    expect call(changed) == expected
+  } else {
+    expect call(changed) fails :overflow
+  }
+}
+
+test "every answer of a model follows the units" (sample: Sample, exponents: [Exponent; 3]) {
+  usual = sample.dataset().fit(sample.lag)
+  changed = dataset_of(rescaled(sample.columns(), exponents.map(each => Int(each)))).fit(sample.lag)
+  expect changed.root_moduli == usual.root_moduli
+  expect changed.prediction_tests() == usual.prediction_tests()
+  for i, series in usual.order {
+    own = exponents[i]
+    expect_scaled(usual, changed, own, model => [model.constant(series)])
+    expect_scaled(usual, changed, own, model => {
+      model.forecast(3).path(series).flat_map(each => [each.mean, each.standard_error])
+    })
+
+    for j, other in usual.order {
+      expect_scaled(usual, changed, own - exponents[j], model => model.coefficients(other, series))
+      expect_scaled(usual, changed, own + exponents[j], model => {
+        model.forecast(3).covariance(series, other)
+      })
+
+      expect_scaled(usual, changed, own, model => model.responses(3).path(other, series))
+      expect_scaled(usual, changed, own, model => model.cumulative_responses(3).path(other, series))
+      expect_scaled(usual, changed, 0, model => model.error_shares(3).path(other, series))
+      if usual.is_stable() {
+        expect_scaled(usual, changed, own, model => {
+          [model.long_run().effect(other, series), model.long_run().mean(series)]
+        })
+      }
+    }
+  }
+}
+
+// The unit's square is too small for a float in the first case, and too large in the second.
+test "a covariance that a float can hold is given, whatever the unit's square is" {
+  (exponent, periods) = each((-660, 2500), (505, 1))
+  values = growing(1, 100, 1.1)
+  usual = dataset_of([values]).fit(1).forecast(periods).covariance("s0", "s0")
+  changed = dataset_of(rescaled([values], [exponent])).fit(1).forecast(periods)
+  actual = changed.covariance("s0", "s0")[periods - 1]
+  expect actual > 0.0 and actual == usual[periods - 1].ldexp(2 * exponent)
+}
+
+test "a coefficient that a float can hold is given, though the units' ratio overflows" {
+  columns = [noise(1, 300), noise(2, 300)]
+  usual = dataset_of(columns).fit(1).coefficients("s0", "s1")[0]
+  changed = dataset_of(rescaled(columns, [-513, 513])).fit(1)
+  expect changed.coefficients("s0", "s1") == [usual.ldexp(1026)]
+}
