@@ -8,6 +8,9 @@ const largest_stable_modulus = 0.99999999
 
 // Whether the effects of every shock die away.
 pub fn Model.is_stable(self) -> Bool {
+  // This is the limit in NOTES.md. It's written out so that the claim doesn't move with the code.
+  claim result == every modulus in @root_moduli { modulus <= 0.99999999 }
+
   @root_moduli.all(modulus => modulus <= largest_stable_modulus)
 }
 
@@ -18,6 +21,9 @@ pub type LongRun { pub readonly order: List<Text>, effects: List<List<F64>>, mea
 // unstable one, but the system never approaches them.
 pub fn Model.long_run(self) -> LongRun fails Problem {
   claim (fails :unstable(_)) == not @is_stable()
+  claim if fails :unstable(largest) {
+    @root_moduli.has(largest) and every modulus in @root_moduli { modulus <= largest }
+  }
 
   // Whatever `is_stable` says, a root on or outside the unit circle, or a NaN, gets no answer.
   claim if succeeds {

@@ -8,9 +8,14 @@ const max_sweeps = 1000
 const sweeps_between_nudges = 10
 
 // Returns the moduli of a square matrix's eigenvalues, largest first, or none if the iteration
-// doesn't converge. The matrix isn't balanced first, so its rows should be of similar sizes.
+// overflows or doesn't converge. The matrix isn't balanced first, so its rows should be of similar
+// sizes.
 pub fn moduli(take rows: List<List<F64>>) -> List<F64>? {
   require rows.all(row => row.size == rows.size)
+
+  claim if result is some(sizes) {
+    every size in sizes { size.is_finite() and size <= sizes[0] }
+  }
 
   length = math.sum_of(rows, row => math.dot(row, row)).sqrt()
   if not length.is_finite() { return none }
@@ -29,6 +34,7 @@ pub fn moduli(take rows: List<List<F64>>) -> List<F64>? {
     }
   }
 
+  if not found.all(modulus => modulus.is_finite()) { return none }
   found.sorted_by(modulus => -modulus)
 }
 

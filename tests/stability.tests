@@ -1,3 +1,4 @@
+import autoregression { Model }
 import ./plain
 import ./samples { Sample, dataset_of, expect_near, growing, noise }
 
@@ -43,6 +44,33 @@ test "a root of exactly 1 is unstable, whichever way it's rounded" {
   expect_near(model.root_moduli[0], 1.0, tolerance: 1e-14)
   expect not model.is_stable()
   expect model.long_run() fails :unstable(_)
+}
+
+// The least-squares slope of these values on the ones before them is `root`.
+fn with_root(root: F64) -> Model { dataset_of([[0.0, 1.0, 1.0, 2.0, 1.0 + 2.0 * root]]).fit(1) }
+
+test "a system that settles slowly keeps its long-run effects, up to the stated limit" {
+  root = each(0.995, 0.99999, 0.99999999 - 1e-14) * each(1.0, -1.0)
+  model = with_root(root)
+  expect model.is_stable()
+  shock = model.responses(1).path("s0", "s0")[0]
+  expect_near(model.long_run().effect("s0", "s0"), shock / (1.0 - root), tolerance: 1e-6)
+}
+
+test "a root between the stated limit and 1 is unstable" {
+  model = with_root(each(0.99999999 + 1e-14, 0.999999999999) * each(1.0, -1.0))
+  expect not model.is_stable()
+  expect model.long_run() fails :unstable(_)
+}
+
+test "a refusal holds the largest root" {
+  model = dataset_of([growing(1, 200, 1.05), growing(2, 200, -1.1), noise(3, 200)]).fit(each(1, 2))
+  _ = model.long_run() catch :unstable(modulus) {
+    expect_near(modulus, 1.1, tolerance: 1e-6)
+    return
+  }
+
+  panic("an unstable system has long-run effects")
 }
 
 // Mixing the series changes the coefficients, here to about a billion, and not the roots.
