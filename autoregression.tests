@@ -4,6 +4,20 @@ test "series of any size are scaled to between -2 and 2" {
   expect dataset.scaled[0].all(value => 0.5 <= value.abs() <= 2.0)
 }
 
+test "each criterion makes its own choice, and the default is BIC's" {
+  candidates: List<Candidate> = [
+    Candidate { lag: 0, aic: 3.0, bic: 1.0, hannan_quinn: 2.0 },
+    Candidate { lag: 1, aic: 2.0, bic: 2.0, hannan_quinn: 1.0 },
+    Candidate { lag: 2, aic: 1.0, bic: 3.0, hannan_quinn: 3.0 },
+  ]
+
+  comparison = LagComparison { rows: Rows { first: 2, count: 9 }, candidates }
+  expect comparison.best() == 0
+  expect comparison.best(:bic) == 0
+  expect comparison.best(:hannan_quinn) == 1
+  expect comparison.best(:aic) == 2
+}
+
 test "a tie goes to the shorter lag" {
   scores = [2.0, 1.0, 1.0]
   candidates =

@@ -43,6 +43,10 @@ pub fn LagComparison.best(self, criterion: Criterion = :bic) -> Size {
     not (other.score(criterion) < @candidates[result].score(criterion))
   }
 
+  claim every shorter in @candidates[..result] {
+    @candidates[result].score(criterion) != shorter.score(criterion)
+  }
+
   var best = 0
   for lag, candidate in @candidates {
     if candidate.score(criterion) < @candidates[best].score(criterion) { best = lag }

@@ -1,5 +1,6 @@
 // A slow, plain version, from the textbook formulas. It shares no code with the package. It works
 // in the user's units and solves the normal equations, so it's only good for well-behaved data.
+import math { pi }
 
 pub type Matrix = List<List<F64>>
 
@@ -164,4 +165,22 @@ pub fn Fit.forecast(self, columns: Matrix, periods: Size) -> Matrix {
 pub fn Fit.error_covariance(self, ahead: Size) -> Matrix {
   parts = @multipliers(ahead).map(each => product(product(each, @covariance()), transposed(each)))
   matrix(@squares.size, @squares.size, (i, j) => total(ahead, at => parts[at][i][j]))
+}
+
+// Returns the probability that an F variable exceeds `statistic`, by integrating its density. With
+// F = tan(angle)^2 * bottom / top, that's proportional to sin^(top - 1) cos^(bottom - 1).
+pub fn f_tail(statistic: F64, top: Int, bottom: Int) -> F64 {
+  start = (statistic * F64(top) / F64(bottom)).sqrt().atan()
+  area_from(start, top, bottom) / area_from(0.0, top, bottom)
+}
+
+// This is Simpson's rule, up to a right angle.
+fn area_from(start: F64, top: Int, bottom: Int) -> F64 {
+  steps = 4000
+  width = (pi / 2.0 - start) / F64(steps)
+  width / 3.0 * total(steps + 1, at => {
+    angle = start + width * F64(at)
+    weight = if at == 0 or at == steps { 1.0 } else if at % 2 == 1 { 4.0 } else { 2.0 }
+    weight * angle.sin().powi(top - 1) * angle.cos().powi(bottom - 1)
+  })
 }

@@ -1,7 +1,10 @@
 import ./plain
 import ./samples { Sample, dataset_of, expect_near, growing, noise }
 
-test "the statistic is that of refitting without the causes" (sample: Sample, is_cause: [Bool; 3]) {
+test "the statistic and p-value are those of refitting without the causes" (
+  sample: Sample,
+  is_cause: [Bool; 3],
+) {
   model = sample.dataset().fit(sample.lag)
   columns = sample.columns()
   all = List.filled_by(columns.size, at => at)
@@ -19,7 +22,12 @@ test "the statistic is that of refitting without the causes" (sample: Sample, is
     expect actual.numerator_degrees == causes.size * sample.lag
     expect actual.denominator_degrees == full.rows - full.weights.size
     gain = (without.squares[to][to] - full.squares[to][to]) / F64(actual.numerator_degrees)
-    expect_near(actual.statistic, gain / full.covariance()[to][to])
+    statistic = gain / full.covariance()[to][to]
+    expect_near(actual.statistic, statistic)
+    expect_near(
+      actual.p_value,
+      plain.f_tail(actual.statistic, causes.size * sample.lag, full.rows - full.weights.size),
+    )
   }
 }
 
@@ -43,6 +51,13 @@ test "unrelated series pass a 10% test about 10% of the time" {
   }
 
   expect 32 <= alarms <= 68
+}
+
+// Such a history leaves 2 degrees of freedom, of 7 rows. The tail of F(2, 2) is 1 / (1 + F).
+test "a p-value on the shortest history counts the degrees of freedom, and not the rows" {
+  test = dataset_of([noise(1, 9), noise(2, 9)]).fit(2).test_prediction(["s0"], "s1")
+  expect test.numerator_degrees == 2 and test.denominator_degrees == 2
+  expect_near(test.p_value, 1.0 / (1.0 + test.statistic), tolerance: 1e-13)
 }
 
 test "causes have to be known and distinct, and lag 0 has no tests" {
