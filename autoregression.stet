@@ -73,6 +73,10 @@ spec fn are_distinct(names: [Text]) -> Bool {
   }
 }
 
+spec fn are_finite(values: [F64]) -> Bool {
+  every value in values { value.is_finite() }
+}
+
 fn finite(value: F64) -> F64 {
   if not value.is_finite() { fail Problem.overflow }
   value

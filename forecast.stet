@@ -42,6 +42,10 @@ pub fn Model.forecast(self, periods: Size) -> Forecast {
 
 // Returns one series' forecasts, starting with the period after the data.
 pub fn Forecast.path(self, series: Str) -> List<Estimate> fails Problem {
+  claim if succeeds {
+    every each in result { each.mean.is_finite() and each.standard_error.is_finite() }
+  }
+
   at = position(@order, series)
   List.filled_by(@means.size, period => Estimate {
     mean: finite(@scales[at].level(@means[period][at])),
@@ -51,6 +55,8 @@ pub fn Forecast.path(self, series: Str) -> List<Estimate> fails Problem {
 
 // Returns the covariance of two series' forecast errors in each period.
 pub fn Forecast.covariance(self, first: Str, second: Str) -> List<F64> fails Problem {
+  claim if succeeds { are_finite(result) }
+
   a = position(@order, first)
   b = position(@order, second)
   exponent = @scales[a].exponent + @scales[b].exponent
@@ -60,6 +66,8 @@ pub fn Forecast.covariance(self, first: Str, second: Str) -> List<F64> fails Pro
 // Returns the low and high ends of the range that holds the outcome with this probability, if the
 // shocks are normally distributed.
 pub fn Estimate.interval(self, coverage: Coverage = 0.95) -> (F64, F64) fails Problem {
+  claim if succeeds { result.0.is_finite() and result.1.is_finite() }
+
   reach = distributions.normal_half_width(coverage) * @standard_error
   (finite(@mean - reach), finite(@mean + reach))
 }

@@ -12,6 +12,9 @@ pub data Candidate { lag: Size, aic: F64, bic: F64, hannan_quinn: F64 }
 // `candidates` has each lag from 0 up, and `rows` are the rows that all of them were scored on.
 pub type LagComparison { pub readonly rows: Rows, pub readonly candidates: List<Candidate> }
   where not candidates.is_empty()
+  claim every each in @candidates {
+    each.aic.is_finite() and each.bic.is_finite() and each.hannan_quinn.is_finite()
+  }
 
 // Scores every lag from 0 to `max_lag`, on the periods that have `max_lag` periods before them.
 pub fn Dataset.compare_lags(self, max_lag: Size) -> LagComparison fails Problem {

@@ -42,6 +42,8 @@ pub fn Dataset.fit(self, lag: Size) -> Model fails Problem {
 
 // Returns the constant in a series' equation.
 pub fn Model.constant(self, series: Str) -> F64 fails Problem {
+  claim if succeeds { result.is_finite() }
+
   at = position(@order, series)
   weights = @regression.weights(at)
   centers = List.filled_by(weights.size - 1, slot => @scales[slot % @order.size].center)
@@ -50,6 +52,8 @@ pub fn Model.constant(self, series: Str) -> F64 fails Problem {
 
 // Returns the weights of the cause's past values in the effect's equation, from one period back.
 pub fn Model.coefficients(self, cause: Str, effect: Str) -> List<F64> fails Problem {
+  claim if succeeds { are_finite(result) }
+
   from = position(@order, cause)
   to = position(@order, effect)
   exponent = @scales[to].exponent - @scales[from].exponent

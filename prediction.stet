@@ -15,6 +15,8 @@ pub data PredictionTest {
 
 // Tests whether the causes, taken together, help predict the effect.
 pub fn Model.test_prediction(self, causes: [Text], effect: Str) -> PredictionTest fails Problem {
+  claim if succeeds { result.statistic.is_finite() and result.p_value.is_finite() }
+
   refuse_repeats(causes)
   from = causes.map(cause => position(@order, cause))
   to = position(@order, effect)
@@ -42,6 +44,10 @@ pub fn Model.test_prediction(self, causes: [Text], effect: Str) -> PredictionTes
 // Tests each series against each other one, by cause and then by effect, in the stated order. A
 // model of lag 0 uses no series' past, so it has no tests.
 pub fn Model.prediction_tests(self) -> List<PredictionTest> fails Problem {
+  claim if succeeds {
+    every test in result { test.statistic.is_finite() and test.p_value.is_finite() }
+  }
+
   var tests = List<PredictionTest>()
   if @lag == 0 { return tests }
   for cause in @order {

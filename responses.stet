@@ -7,9 +7,14 @@ part of autoregression
 
 // A number for each shock, series and period.
 pub type ShockPaths { pub readonly order: List<Text>, paths: List<List<List<F64>>> }
+  claim every of_shock in @paths {
+    every path in of_shock { are_finite(path) }
+  }
 
 // Returns the numbers for one shock and one series, period by period.
 pub fn ShockPaths.path(self, shock: Str, series: Str) -> List<F64> fails Problem {
+  claim if succeeds { are_finite(result) }
+
   @paths[position(@order, shock)][position(@order, series)]
 }
 

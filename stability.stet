@@ -16,6 +16,7 @@ pub fn Model.is_stable(self) -> Bool {
 
 // Where a stable system ends up. Only `Model.long_run` makes one.
 pub type LongRun { pub readonly order: List<Text>, effects: List<List<F64>>, means: List<F64> }
+  claim are_finite(@means) and every of_shock in @effects { are_finite(of_shock) }
 
 // Fails with :unstable unless the system settles down. The formulas would still give numbers for an
 // unstable one, but the system never approaches them.
@@ -51,11 +52,17 @@ pub fn Model.long_run(self) -> LongRun fails Problem {
 
 // Returns the total of a series' responses to a shock, over all time.
 pub fn LongRun.effect(self, shock: Str, series: Str) -> F64 fails Problem {
+  claim if succeeds { result.is_finite() }
+
   @effects[position(@order, shock)][position(@order, series)]
 }
 
 // Returns the level that a series' forecasts approach.
-pub fn LongRun.mean(self, series: Str) -> F64 fails Problem { @means[position(@order, series)] }
+pub fn LongRun.mean(self, series: Str) -> F64 fails Problem {
+  claim if succeeds { result.is_finite() }
+
+  @means[position(@order, series)]
+}
 
 // Returns loadings that give the total of a series' fitted values over all time, for a state
 // without its constant. With F for the feedback, 1 + F + F^2 + … is the inverse of 1 - F.

@@ -1,0 +1,36 @@
+// Each call refuses an answer that's too large for a float, and still gives the ones that aren't.
+import autoregression { Estimate, Model }
+import ./samples { dataset_of }
+
+// This fits with a root of 0.999, so each shock adds up to a thousand times its size.
+fn slow_and_huge() -> Model {
+  dataset_of([[0.0, 1.0, 1.0, 2.0, 2.998].map(value => value * 1e307)]).fit(1)
+}
+
+test "a running total can overflow though no response does" {
+  expect slow_and_huge().responses(100) succeeds
+  expect slow_and_huge().cumulative_responses(10) succeeds
+  expect slow_and_huge().cumulative_responses(100) fails :overflow
+}
+
+test "a stable system's long-run results can overflow" {
+  expect slow_and_huge().is_stable()
+  expect slow_and_huge().long_run() fails :overflow
+}
+
+test "a forecast's mean can overflow though its error doesn't" {
+  expect slow_and_huge().forecast(10).path("s0") succeeds
+  expect slow_and_huge().forecast(30).path("s0") fails :overflow
+}
+
+test "a constant can overflow though the data doesn't" {
+  model = dataset_of([[1.7e308, 1.5e308, 1.7e308, 1.4e308, 1.7e308]]).fit(1)
+  expect model.constant("s0") fails :overflow
+  expect model.forecast(1).path("s0") succeeds
+}
+
+test "an interval is refused if either end overflows" {
+  estimate = Estimate { mean: each(1.7e308, -1.7e308), standard_error: 1e307 }
+  expect estimate.interval(0.5) succeeds
+  expect estimate.interval(0.95) fails :overflow
+}
