@@ -26,6 +26,7 @@ type Scale { unit: F64, exponent: Int, center: F64 }
 // `order` names every series once. Within one period, a shock to a series can move those that come
 // after it, and never those that come before it.
 pub fn Dataset.new(series: [Series], order: [Text]) -> Dataset fails Problem {
+  claim succeeds == (are_usable(series) and names_each_once(order, series))
   claim if succeeds { result.order == order and are_distinct(order) }
   claim if succeeds {
     every each in series { each.values.size == result.periods }
@@ -57,9 +58,40 @@ pub fn Dataset.new(series: [Series], order: [Text]) -> Dataset fails Problem {
   Dataset { order, periods, scales, scaled }
 }
 
+// There's at least one series, they're aligned, and they have more periods than there are series.
+spec fn are_usable(series: [Series]) -> Bool {
+  series.size > 0 and series[0].values.size > series.size and every each in series {
+    each.values.size == series[0].values.size and is_finite_and_varied(each.values)
+  }
+}
+
+spec fn is_finite_and_varied(values: [F64]) -> Bool {
+  are_finite(values) and any value in values { value != values[0] }
+}
+
+spec fn names_each_once(order: [Text], series: [Series]) -> Bool {
+  are_distinct(order)
+    and (every i in 0..series.size {
+      every j in 0..i { series[i].name != series[j].name }
+    })
+    and (every each in series { order.has(each.name) })
+    and (every name in order {
+      any each in series { each.name == name }
+    })
+}
+
 fn Scale.of(series: Series) -> Scale {
+  claim if not series.values.is_empty() { succeeds == is_finite_and_varied(series.values) }
+
   var low = F64.infinity(), high = -F64.infinity()
   for period, value in series.values {
+    invariant if period == 0 {
+      low == F64.infinity() and high == -F64.infinity()
+    } else {
+      low <= series.values[0] <= high
+        and (low == high) == every seen in series.values[..period] { seen == series.values[0] }
+    }
+
     if not value.is_finite() {
       fail Problem.not_finite(Observation { series: series.name, period })
     }

@@ -1,4 +1,4 @@
-import autoregression { Dataset, Observation, Series, Shortfall }
+import autoregression { Dataset, LagLimit, Observation, Problem, Series, Shortfall }
 
 fn orders() -> Series { Series { name: "orders", values: [3.0, 1.0, 4.0, 1.0] } }
 
@@ -26,6 +26,12 @@ test "series have to be aligned, long enough and not constant" {
     needed: 2,
   })
 
+  pair = [prices([1.0, 2.0]), Series { name: "orders", values: [4.0, 3.0] }]
+  expect Dataset(pair, ["orders", "prices"]) fails :too_few_periods(Shortfall {
+    periods: 2,
+    needed: 3,
+  })
+
   expect Dataset([prices([1.0])], ["prices"]) fails :too_few_periods(_)
   expect Dataset([prices([0.1, 0.1, 0.1])], ["prices"]) fails :constant_series("prices")
 }
@@ -35,4 +41,11 @@ test "a value that isn't finite is refused, with its place" {
   expect Dataset([orders(), prices([1.0, 2.0, bad, 3.0])], ["orders", "prices"]) fails :not_finite(
     Observation { series: "prices", period: 2 }
   )
+}
+
+test "a refusal's message gives its numbers the right way around" {
+  short = Problem.too_few_periods(Shortfall { periods: 2, needed: 3 })
+  expect "{short}" == "3 periods are needed, and there are 2"
+  long = Problem.lag_too_long(LagLimit { lag: 4, longest: 3 })
+  expect "{long}" == "lag 4 is too long, as the data allows 3"
 }

@@ -32,6 +32,16 @@ test "a series that's the sum of two others is refused, even far from zero" {
   expect dataset_of([large, sum, small]).fit(each(0, 2)) fails :redundant_series("s2")
 }
 
+test "a series is redundant once another explains about 13 of its digits" {
+  periods = each(50, 2000)
+  (first, other) = (noise(1, periods), noise(2, periods))
+  apart = List.filled_by(periods, at => first[at] + 1e-11 * other[at])
+  alike = List.filled_by(periods, at => first[at] + 1e-13 * other[at])
+  expect dataset_of([first, apart]).fit(1) succeeds
+  expect dataset_of([first, alike]).fit(1) fails :redundant_series("s1")
+  expect dataset_of([first, alike]).compare_lags(1) fails :redundant_series("s1")
+}
+
 test "a series that follows exactly from the past is refused" {
   deliveries = noise(1, 50)
   var stock: List<F64> = [100.0]
