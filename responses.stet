@@ -49,6 +49,9 @@ fn paths_in_units(moves: [List<F64>], scales: [Scale]) -> List<List<F64>> {
 // Returns the running totals of the responses. If the series are changes, these are the effects on
 // their levels.
 pub fn Model.cumulative_responses(self, periods: Size) -> ShockPaths fails Problem {
+  claim if succeeds { result.order == @order }
+  claim if succeeds and periods > 0 { result.spares_earlier_series() }
+
   var totals = @responses(periods)
   for edit of_shock in totals.paths {
     for edit path in of_shock {
@@ -62,19 +65,51 @@ pub fn Model.cumulative_responses(self, periods: Size) -> ShockPaths fails Probl
 // Returns each shock's share of the variance of each series' forecast error. A path starts with the
 // forecast for one period ahead.
 pub fn Model.error_shares(self, periods: Size) -> ShockPaths fails Problem {
+  claim if succeeds { result.order == @order }
+  claim if succeeds and periods > 0 { result.spares_earlier_series() }
+
   count = @order.size
   responses = @dynamics.responses(periods)
-  var paths = List.filled(count, List.filled(count, List<F64>()))
-  for series in 0..count {
-    var variances = List.filled(count, 0.0)
-    for period in 0..periods {
-      for shock, edit variance in variances { variance += responses[shock][period][series].powi(2) }
-      total = finite(variances.sum())
-      for shock, variance in variances { paths[shock][series].push(finite(variance / total)) }
+  shares = List.filled_by(count, series => shares_by_period(responses, series, periods))
+  paths =
+    List.filled_by(count, shock => shares.map(of_series => of_series.map(each => each[shock])))
+  ShockPaths { order: @order, paths }
+}
+
+// Returns the shocks' shares of one series' error, by period and then by shock.
+fn shares_by_period(responses: [List<List<F64>>], series: Int, periods: Size) -> List<List<F64>> {
+  claim if succeeds { result.size == periods }
+  claim if succeeds {
+    every shares in result { shares.size == responses.size and are_finite(shares) }
+  }
+
+  claim if succeeds and periods > 0 { spares_unmoved(result[0], responses, series) }
+
+  var variances = List.filled(responses.size, 0.0), found = List<List<F64>>()
+  for period in 0..periods {
+    invariant if period == 0 {
+      every variance in variances { variance == 0.0 }
+    } else {
+      spares_unmoved(found[0], responses, series)
+    }
+
+    for shock, edit variance in variances { variance += responses[shock][period][series].powi(2) }
+    found.push(shares_of(variances))
+  }
+
+  found
+}
+
+fn shares_of(parts: [F64]) -> List<F64> {
+  claim if succeeds { result.size == parts.size and are_finite(result) }
+  claim if succeeds {
+    every at, part in parts {
+      if part == 0.0 { result[at] == 0.0 }
     }
   }
 
-  ShockPaths { order: @order, paths }
+  total = finite(parts.sum())
+  parts.map(part => finite(part / total))
 }
 
 spec fn ShockPaths.spares_earlier_series(self) -> Bool {
@@ -82,5 +117,12 @@ spec fn ShockPaths.spares_earlier_series(self) -> Bool {
     every series, path in of_shock {
       if series < shock { path.size > 0 and path[0] == 0.0 }
     }
+  }
+}
+
+// A shock that has no immediate effect on the series has none of these shares.
+spec fn spares_unmoved(shares: [F64], responses: [List<List<F64>>], series: Int) -> Bool {
+  shares.size == responses.size and every shock, moves in responses {
+    if moves.first()?.get(series) == 0.0 { shares[shock] == 0.0 }
   }
 }

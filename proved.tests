@@ -1,0 +1,10 @@
+// The claims are about calls that succeed. These show that there are some.
+import ./tests/samples { noise }
+
+fn listed() -> List<Series> {
+  [Series { name: "prices", values: noise(1, 30) }, Series { name: "orders", values: noise(2, 30) }]
+}
+
+test "each kind of path has an immediate effect to read" {
+  expect immediate_effect(listed(), ["orders", "prices"], 2, 3, 0, 1, each(PathKind.all)) == 0.0
+}
