@@ -7,6 +7,7 @@ part dataset, regression, lags, model, dynamics, stability, responses, forecast,
 import math
 import ./numerics/distributions
 import ./numerics/eigenvalues
+import ./numerics/proportions { make_a_whole, shares_of }
 import ./numerics/triangle { Triangle, add_multiple }
 
 // Why a call was refused.

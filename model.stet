@@ -17,6 +17,7 @@ pub type Model {
   // The state of the first period after the data.
   latest: State,
 }
+  claim @dynamics.impacts.size == @order.size
   claim every modulus in @root_moduli { modulus.is_finite() and modulus <= @root_moduli[0] }
 
 // Regresses each series on a constant and the last `lag` values of all of them, by least squares.

@@ -28,3 +28,27 @@ pub fn immediate_effect(
 
   paths.path(shock: order[later], series: order[earlier])[0]
 }
+
+// From the user's series and order to the numbers that they read: the shocks' shares of one series'
+// error in one period are each between 0 and 1, and add up to 1 but for rounding.
+pub fn shares_of_error(
+  series: [Series],
+  order: [Text],
+  lag: Size,
+  periods: Size,
+  explained: Int,
+  period: Int,
+) -> List<F64> {
+  require 0 <= explained < order.size, 0 <= period < periods
+
+  claim if succeeds {
+    result.size == order.size and every share in result { 0.0 <= share <= 1.0 }
+  }
+
+  claim if succeeds { (result.sum() - 1.0).abs() <= F64(order.size) * 1e-15 }
+
+  shares = Dataset(series, order).fit(lag).error_shares(periods)
+  found = order.map(shock => shares.path(shock, series: order[explained])[period])
+  prove identical(found, shares.across_shocks(explained, period))
+  found
+}

@@ -8,3 +8,8 @@ fn listed() -> List<Series> {
 test "each kind of path has an immediate effect to read" {
   expect immediate_effect(listed(), ["orders", "prices"], 2, 3, 0, 1, each(PathKind.all)) == 0.0
 }
+
+test "each series has shares to read" {
+  order: List<Text> = ["orders", "prices"]
+  expect shares_of_error(listed(), order, 2, 3, each(0, 1), 2).all(share => share > 0.0)
+}

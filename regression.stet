@@ -109,7 +109,7 @@ fn Regression.residuals(self, lag: Size) -> Triangle {
 // Returns each shock's immediate effect on every series. That's the Cholesky factor of the
 // residuals' covariance, which the triangle already holds, so the covariance is never formed.
 fn Regression.impacts(self) -> List<List<F64>> {
-  claim runs_forward(result)
+  claim result.size == @series_count and runs_forward(result)
 
   divisor = F64(@degrees_of_freedom()).sqrt()
   List.filled_by(@series_count, shock => List.filled_by(@series_count, series => {

@@ -67,20 +67,43 @@ pub fn Model.cumulative_responses(self, periods: Size) -> ShockPaths fails Probl
 pub fn Model.error_shares(self, periods: Size) -> ShockPaths fails Problem {
   claim if succeeds { result.order == @order }
   claim if succeeds and periods > 0 { result.spares_earlier_series() }
+  claim if succeeds { result.splits_each_error(periods) }
 
   count = @order.size
   responses = @dynamics.responses(periods)
   shares = List.filled_by(count, series => shares_by_period(responses, series, periods))
-  paths =
-    List.filled_by(count, shock => shares.map(of_series => of_series.map(each => each[shock])))
-  ShockPaths { order: @order, paths }
+  paths = by_shock(shares, count, periods)
+  found = ShockPaths { order: @order, paths }
+  prove every series in 0..count {
+    every period in 0..periods {
+      identical(found.across_shocks(series, period), shares[series][period])
+    }
+  }
+
+  found
+}
+
+// Turns shares by series, period and shock into a path for each shock and series.
+fn by_shock(shares: [List<List<F64>>], count: Size, periods: Size) -> List<List<List<F64>>> {
+  proved require shares.size == count and every of_series in shares {
+    of_series.size == periods and every each in of_series { each.size == count }
+  }
+
+  claim has_shape(result, count, periods)
+  claim every shock, of_shock in result {
+    every series, path in of_shock {
+      every period, share in path { identical(share, shares[series][period][shock]) }
+    }
+  }
+
+  List.filled_by(count, shock => shares.map(of_series => of_series.map(each => each[shock])))
 }
 
 // Returns the shocks' shares of one series' error, by period and then by shock.
 fn shares_by_period(responses: [List<List<F64>>], series: Int, periods: Size) -> List<List<F64>> {
   claim if succeeds { result.size == periods }
   claim if succeeds {
-    every shares in result { shares.size == responses.size and are_finite(shares) }
+    every shares in result { shares.size == responses.size and make_a_whole(shares) }
   }
 
   claim if succeeds and periods > 0 { spares_unmoved(result[0], responses, series) }
@@ -94,22 +117,10 @@ fn shares_by_period(responses: [List<List<F64>>], series: Int, periods: Size) ->
     }
 
     for shock, edit variance in variances { variance += responses[shock][period][series].powi(2) }
-    found.push(shares_of(variances))
+    found.push(shares_of(variances) else fail Problem.overflow)
   }
 
   found
-}
-
-fn shares_of(parts: [F64]) -> List<F64> {
-  claim if succeeds { result.size == parts.size and are_finite(result) }
-  claim if succeeds {
-    every at, part in parts {
-      if part == 0.0 { result[at] == 0.0 }
-    }
-  }
-
-  total = finite(parts.sum())
-  parts.map(part => finite(part / total))
 }
 
 spec fn ShockPaths.spares_earlier_series(self) -> Bool {
@@ -124,5 +135,22 @@ spec fn ShockPaths.spares_earlier_series(self) -> Bool {
 spec fn spares_unmoved(shares: [F64], responses: [List<List<F64>>], series: Int) -> Bool {
   shares.size == responses.size and every shock, moves in responses {
     if moves.first()?.get(series) == 0.0 { shares[shock] == 0.0 }
+  }
+}
+
+// In each period, the shocks' shares of each series' error make a whole.
+spec fn ShockPaths.splits_each_error(self, periods: Int) -> Bool {
+  has_shape(@paths, @order.size, periods) and every series in 0..@order.size {
+    every period in 0..periods { make_a_whole(@across_shocks(series, period)) }
+  }
+}
+
+internal spec fn ShockPaths.across_shocks(self, series: Int, period: Int) -> [F64] {
+  @paths.map(of_shock => of_shock.get(series)?.get(period) else 0.0)
+}
+
+spec fn has_shape(paths: [List<List<F64>>], count: Int, periods: Int) -> Bool {
+  paths.size == count and every of_shock in paths {
+    of_shock.size == count and every path in of_shock { path.size == periods }
   }
 }
