@@ -14,6 +14,7 @@ pub type Dataset {
   scales: List<Scale>,
   scaled: List<List<F64>>,
 }
+  claim @scaled.size == @order.size and every values in @scaled { values.size == @periods }
 
 // All the arithmetic is done on values between -2 and 2, so that no choice of units can make a sum
 // of squares overflow, or let one series drown out another. A user's value is

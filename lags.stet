@@ -28,9 +28,14 @@ pub fn Dataset.compare_lags(self, max_lag: Size) -> LagComparison fails Problem 
     every lag, candidate in result.candidates { candidate.lag == lag }
   }
 
-  // Nothing is scored on other rows than those.
-  claim before Regression.candidate(scored, _, _) {
-    scored.rows.first == max_lag and scored.rows.count == @periods - max_lag
+  // Nothing is scored on other periods than those, and the candidates are what was scored.
+  claim before Regression.candidate(scored, _, _) { scored.explains(self, first: max_lag) }
+  claim if succeeds {
+    every lag, candidate in result.candidates {
+      any Regression.candidate(_, scored_lag, _) returned scores {
+        scored_lag == lag and identical(scores, candidate)
+      }
+    }
   }
 
   // A shorter lag's predictors are the first few of the longest one's. So one regression holds

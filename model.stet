@@ -23,6 +23,10 @@ pub type Model {
 // Regresses each series on a constant and the last `lag` values of all of them, by least squares.
 pub fn Dataset.fit(self, lag: Size) -> Model fails Problem {
   claim if succeeds { result.order == @order and result.lag == lag }
+  claim if succeeds {
+    result.regression.explains(self, first: lag) and result.rows == result.regression.rows
+  }
+
   claim (fails :lag_too_long(_)) == (@periods < (@order.size + 1) * (lag + 1))
 
   regression = @regress(lag)

@@ -27,9 +27,7 @@ pub fn Dataset.longest_lag(self) -> Int { @periods / (@order.size + 1) - 1 }
 // Uses every period that has `lag` periods before it.
 fn Dataset.regress(self, lag: Size) -> Regression {
   claim if succeeds { result.lag == lag and result.series_count == @order.size }
-  claim if succeeds {
-    result.rows.first == lag and result.rows.count == @periods - lag
-  }
+  claim if succeeds { result.explains(self, first: lag) }
 
   if lag > @longest_lag() {
     fail Problem.lag_too_long(LagLimit { lag, longest: @longest_lag() })
@@ -37,17 +35,7 @@ fn Dataset.regress(self, lag: Size) -> Regression {
 
   rows = Rows { first: lag, count: @periods - lag }
   terms = @terms(lag)
-  var triangle = Triangle(1 + terms.size)
-  for start in rows.first..@periods by block_rows {
-    end = min(start + block_rows, @periods)
-    var block: List<List<F64>> = [List.filled(end - start, 1.0)]
-    for term in terms {
-      block.push(copy @scaled[term.series][start - term.delay..end - term.delay])
-    }
-
-    triangle.absorb(block)
-  }
-
+  triangle = @factor(terms, rows.first)
   if @first_redundant(terms, triangle, rows) is some(term) {
     fail Problem.redundant_series(@order[term.series])
   }
@@ -55,14 +43,80 @@ fn Dataset.regress(self, lag: Size) -> Regression {
   Regression { lag, series_count: @order.size, rows, triangle }
 }
 
-// Returns what's in each column after the constant.
-fn Dataset.terms(self, lag: Size) -> List<Term> {
-  var terms = List<Term>()
-  for delay in List.filled_by(lag, at => at + 1) + [0] {
-    for series in 0..@order.size { terms.push(Term { series, delay }) }
+// Returns the triangle of a constant and these terms, over the periods from `first` on.
+fn Dataset.factor(self, terms: [Term], first: Size) -> Triangle {
+  proved require first <= @periods and @can_reach(terms, first)
+
+  claim @fills(result.absorbed, terms, first, @periods)
+
+  var triangle = Triangle(1 + terms.size)
+  var start = first
+  while start < @periods {
+    invariant first <= start <= @periods and @fills(triangle.absorbed, terms, first, start)
+
+    end = min(start + block_rows, @periods)
+    triangle.absorb(@block(terms, start, end))
+    start = end
   }
 
-  terms
+  triangle
+}
+
+// Returns the rows of the periods from `start` up to `end`, column by column.
+fn Dataset.block(self, terms: [Term], start: Int, end: Int) -> List<List<F64>> {
+  proved require start <= end <= @periods and @can_reach(terms, start)
+
+  claim @fills(result, terms, start, end)
+
+  var block: List<List<F64>> = [List.filled(end - start, 1.0)]
+  for term in terms {
+    block.push(copy @scaled[term.series][start - term.delay..end - term.delay])
+  }
+
+  block
+}
+
+// The columns are a constant and these terms, over the periods from `start` up to `end`.
+spec fn Dataset.fills(self, columns: [List<F64>], terms: [Term], start: Int, end: Int) -> Bool {
+  end <= @periods
+    and @can_reach(terms, start)
+    and columns.size == 1 + terms.size
+    and (every column in columns { column.size == end - start })
+    and (every value in columns[0] { value == 1.0 })
+    and every at, term in terms {
+      every row, value in columns[1 + at] {
+        identical(value, @scaled[term.series][start + row - term.delay])
+      }
+    }
+}
+
+// Each term has a value in period `start`.
+spec fn Dataset.can_reach(self, terms: [Term], start: Int) -> Bool {
+  every term in terms { 0 <= term.series < @order.size and 0 <= term.delay <= start }
+}
+
+// The regression has one row for each period from `first` on, and no other. Each row holds a 1,
+// that period's values, and those of the `lag` periods before it.
+spec fn Regression.explains(self, dataset: Dataset, first: Int) -> Bool {
+  @rows.first == first
+    and @rows.count == dataset.periods - first
+    and dataset.fills(@triangle.absorbed, dataset.terms(@lag), first, dataset.periods)
+}
+
+// Returns what's in each column after the constant.
+fn Dataset.terms(self, lag: Size) -> List<Term> {
+  // Every series is there once for each delay up to `lag`, and its own period comes last.
+  claim result.size == (lag + 1) * @order.size
+  claim every at, term in result {
+    0 <= term.series < @order.size
+      and 0 <= term.delay <= lag
+      and at == (if term.delay == 0 { lag } else { term.delay - 1 }) * @order.size + term.series
+  }
+
+  count = @order.size
+  List.filled_by((lag + 1) * count, at => {
+    Term { series: at % count, delay: if at < lag * count { at / count + 1 } else { 0 } }
+  })
 }
 
 // Finds a term that the ones before it explain so well that what's left could be rounding. Its

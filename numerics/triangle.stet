@@ -9,10 +9,20 @@ const negligible_square = 1e-200
 // An upper triangle whose columns have the same dot products as those of all the rows that it has
 // absorbed. Entry i of a column is the part of it that column i explains and no earlier one does.
 // Its last entry, on the diagonal, is the length of what's left, and is never negative.
-pub type Triangle { pub readonly columns: List<List<F64>> }
+pub type Triangle {
+  pub readonly columns: List<List<F64>>,
+
+  // Every row that it has absorbed, column by column, so that a claim can say what it was made
+  // from.
+  pub readonly absorbed: ProofOnly<List<List<F64>>>,
+}
+  claim @absorbed.size == @columns.size
 
 pub fn Triangle.new(size: Size) -> Triangle {
-  Triangle { columns: List.filled_by(size, at => List.filled(at + 1, 0.0)) }
+  Triangle {
+    columns: List.filled_by(size, at => List.filled(at + 1, 0.0)),
+    absorbed: proof_only(range_list(0, size).map(_ => List<F64>())),
+  }
 }
 
 pub fn Triangle.of(take columns: List<List<F64>>) -> Triangle {
@@ -25,6 +35,10 @@ pub fn Triangle.of(take columns: List<List<F64>>) -> Triangle {
 pub simd fn Triangle.absorb(edit self, take block: List<List<F64>>) {
   require block.size == @columns.size
 
+  claim @absorbed.size == block.size
+  claim every at, column in @absorbed { identical(column, (old @absorbed)[at] + (old block)[at]) }
+
+  @absorbed = proof_only(range_list(0, block.size).map(at => @absorbed[at] + block[at]))
   for at in 0..block.size {
     pivot = replace(edit block[at], [])
     square = math.dot(pivot, pivot)
