@@ -33,6 +33,15 @@ pub fn Dataset.new(series: [Series], order: [Text]) -> Dataset fails Problem {
     every each in series { each.values.size == result.periods }
   }
 
+  // However the series are listed, each name stands for that series' values.
+  claim if succeeds {
+    every at, name in order {
+      every each in series {
+        if each.name == name { result.holds(at, each.values) }
+      }
+    }
+  }
+
   first = series.first() else fail :no_series
   periods = first.values.size
   if series.first_where(each => each.values.size != periods) is some(odd) {
@@ -57,6 +66,13 @@ pub fn Dataset.new(series: [Series], order: [Text]) -> Dataset fails Problem {
   }
 
   Dataset { order, periods, scales, scaled }
+}
+
+// The series at this place in the order is these values, scaled.
+spec fn Dataset.holds(self, at: Int, values: [F64]) -> Bool {
+  0 <= at < @scales.size
+    and at < @scaled.size
+    and identical(@scaled[at], values.map(value => value / @scales[at].unit - @scales[at].center))
 }
 
 // There's at least one series, they're aligned, and they have more periods than there are series.
