@@ -25,7 +25,7 @@ test "the longest lag leaves a spare row for every series" {
 }
 
 test "a series that's the sum of two others is refused, even far from zero" {
-  level = each(0.0, 1e9)
+  level = each(0.0, 1e9, -1e9)
   large = noise(1, 50).map(value => value + level)
   small = noise(2, 50)
   sum = List.filled_by(50, at => large[at] + small[at])

@@ -15,6 +15,17 @@ test "the largest root is the rate at which the plain version's system grows" (s
   expect model.is_stable() == (rate < 1.0)
 }
 
+// That's the size of the companion matrix's determinant, so it checks the smaller roots too.
+test "the roots multiply to the determinant of the oldest coefficients" (sample: Sample) {
+  if sample.lag == 0 { return }
+  moduli = sample.dataset().fit(sample.lag).root_moduli
+  expect moduli.reversed().is_sorted()
+  var product = 1.0
+  for modulus in moduli { product *= modulus }
+  oldest = plain.fit(sample.columns(), sample.lag, first: sample.lag).slopes(sample.lag)
+  expect_near(product, plain.determinant(oldest).abs(), tolerance: 1e-12)
+}
+
 test "a system that grows, or swings ever wider, is unstable" {
   factor = each(1.1, -1.1)
   model = dataset_of([noise(1, 200), growing(2, 200, factor)]).fit(each(1, 3))

@@ -1,7 +1,7 @@
 // A change of units changes each answer by just the factor that it should. The factors here are
-// powers of two, which lose no digits, so the answers are compared exactly.
-import autoregression { Model, Problem }
-import ./samples { Sample, dataset_of, growing, noise }
+// powers of two, which lose no digits, so a model's answers are compared exactly.
+import autoregression { Criterion, Model, Problem }
+import ./samples { Sample, dataset_of, expect_near, growing, noise }
 
 // A series is multiplied by 2 to this power. Two of them together can be far out of a float's
 // range.
@@ -71,4 +71,16 @@ test "a coefficient that a float can hold is given, though the units' ratio over
   usual = dataset_of(columns).fit(1).coefficients("s0", "s1")[0]
   changed = dataset_of(rescaled(columns, [-513, 513])).fit(1)
   expect changed.coefficients("s0", "s1") == [usual.ldexp(1026)]
+}
+
+test "a change of units moves every lag's score alike" (sample: Sample, exponents: [Exponent; 3]) {
+  used = exponents[..sample.series_count].map(each => Int(each))
+  usual = sample.dataset().compare_lags(sample.lag)
+  changed = dataset_of(rescaled(sample.columns(), used)).compare_lags(sample.lag)
+  shift = F64(used.sum()) * F64(4).ln()
+  for lag, candidate in changed.candidates {
+    for criterion in Criterion.all {
+      expect_near(candidate.score(criterion) - shift, usual.candidates[lag].score(criterion))
+    }
+  }
 }
