@@ -72,8 +72,7 @@ pub fn Model.error_shares(self, periods: Size) -> ShockPaths fails Problem {
   count = @order.size
   responses = @dynamics.responses(periods)
   shares = List.filled_by(count, series => shares_by_period(responses, series, periods))
-  paths = by_shock(shares, count, periods)
-  found = ShockPaths { order: @order, paths }
+  found = ShockPaths { order: @order, paths: by_shock(shares, count, periods) }
   prove every series in 0..count {
     every period in 0..periods {
       identical(found.across_shocks(series, period), shares[series][period])
@@ -145,6 +144,7 @@ spec fn ShockPaths.splits_each_error(self, periods: Int) -> Bool {
   }
 }
 
+// Returns every shock's number for one series and period. proved.stet needs it too.
 internal spec fn ShockPaths.across_shocks(self, series: Int, period: Int) -> [F64] {
   @paths.map(of_shock => of_shock.get(series)?.get(period) else 0.0)
 }
