@@ -25,3 +25,4 @@ SPEC.md is a short brief. These are the choices that the owner is likeliest to w
 - A series is refused as redundant if the others and the past explain it to about 13 digits of the values involved. The one that's named is the first that the terms before it explain. If that happens at `max_lag`, the whole comparison is refused.
 - Names are compared exactly, including their case.
 - A result that's too small for a float becomes 0.
+- An unstable system can fail with `:overflow` before its answer is too large. Forecast errors and shares do once an error is about 1e154 times its series' range, and other paths at about 1e308 times. `responses`, `cumulative_responses`, `error_shares` and `long_run` fail as a whole if any of their numbers overflows.

@@ -60,12 +60,19 @@ A call that can't answer fails with a `Problem`, such as a missing value, a lag 
 A study that makes every call takes about a second for 5 series of a million periods at lag 8, and about three for 40 series of 10,000 periods at lag 12. Finding the roots grows with the cube of series × lag.
 
 ## What's proved
-These are about the calls that return an answer. That good data gets one is only tested.
-- A shock's immediate response is exactly zero in every series that's named earlier in the order, from the order that you pass to the number that you read from `responses`.
-- `long_run` fails with `:unstable` exactly when `is_stable()` is false, and never answers if a root that was found has a size of 1 or more. Finding the roots is only tested.
-- Every lag from 0 to `max_lag` is scored, each from a regression whose rows are recorded as the periods from `max_lag` on. No candidate scores lower than the one that `best` picks. That the scores match separate fits on just those rows is only tested.
+A call may refuse to answer. Except where a line says when it does, these are about the calls that answer, and that good data gets an answer is only tested.
+- **Common rows.** Every lag from 0 to `max_lag` is scored from a regression that was given one row for each period from `max_lag` on, and no other. Each row holds that period's values and those of the `max_lag` periods before it. The arithmetic from those rows to a score is only tested, against separate fits.
+- **The best lag.** No candidate scores lower than the one that `best` picks, and no shorter lag ties with it. That the default is BIC is only tested.
+- **Immediate effects.** A shock's first number is exactly zero for every series that's named earlier in the order, in `responses`, `cumulative_responses` and `error_shares`. The proof runs from the order that you pass to the number that you read.
+- **Stability.** `is_stable()` is true exactly when no root that was found is larger than 0.99999999. `long_run` fails with `:unstable` exactly when it's false, and the failure holds the largest of those roots. Finding the roots is only tested.
+- **Error shares.** In every period, the shocks' shares of a series' error are each between 0 and 1, and add up to 1, give or take 1e-15 for each series. This also runs to the numbers that you read. That each shock gets the right share is only tested.
+- **Your series.** However you list them, each place in the order holds the values of the series with that name, centered and scaled. `fit` is given one row of them for each period from its lag on.
+- **Refusals.** `Dataset` succeeds exactly when there's at least one series, they have the same number of periods and more periods than there are series, each is finite and not constant, and the order names each of them once and nothing else. `fit` and `compare_lags` fail with `:lag_too_long` exactly when there are fewer than (series + 1) × (lag + 1) periods. The reason that `Dataset` gives, and which series count as redundant, are only tested.
 
-## What's checked or tested
-Results are checked on every call to be finite, and one that's too large fails with `:overflow`. Indexes are checked as the code runs.
+## What's checked as it runs
+No call returns a NaN or an infinity. Results are checked on every call, and one that's too large fails with `:overflow`. What's proved is that no score, root, constant, coefficient, test, forecast, interval, response, share or long-run result gets past those checks. Indexes are checked as the code runs too, and it isn't proved that a call never panics.
 
-All the arithmetic is only tested. Equations, scores, the largest root, F statistics, forecasts, responses, shares and long-run results are compared with a plain textbook version on generated systems. Eigenvalues and probabilities are compared with values from mpmath. Other tests cover shares adding up to 1, extreme units, series that are nearly alike, odd data, and how often intervals and F tests are right.
+## What's only tested
+That the numbers are those of the least-squares fit is only tested. Equations, scores, the largest root, the product of the roots, F statistics, p-values, forecasts, responses, shares and long-run results are compared with a plain textbook version on generated systems. Eigenvalues and probabilities are compared with values from mpmath.
+
+Other tests follow the answers through changes of units, names, listing and order. They also cover both sides of the limits on stable roots and redundant series, overflows, series that are nearly alike, odd data, and how often intervals and F tests are right.
