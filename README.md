@@ -67,7 +67,7 @@ A call may refuse to answer. Except where a line says when it does, these are ab
 - **Stability.** `is_stable()` is true exactly when no root that was found is larger than 0.99999999. `long_run` fails with `:unstable` exactly when it's false, and the failure holds the largest of those roots. Finding the roots is only tested.
 - **Error shares.** In every period, the shocks' shares of a series' error are each between 0 and 1, and add up to 1, give or take 1e-15 for each series. This also runs to the numbers that you read. That each shock gets the right share is only tested.
 - **Your series.** However you list them, each place in the order holds the values of the series with that name, centered and scaled. `fit` is given one row of them for each period from its lag on.
-- **Refusals.** `Dataset` succeeds exactly when there's at least one series, they have the same number of periods and more periods than there are series, each is finite and not constant, and the order names each of them once and nothing else. `fit` and `compare_lags` fail with `:lag_too_long` exactly when there are fewer than (series + 1) × (lag + 1) periods. The reason that `Dataset` gives, and which series count as redundant, are only tested.
+- **Refusals.** `Dataset` succeeds exactly when there's at least one series, they have different names, the same number of periods and more periods than there are series, each is finite and not constant, and the order names each of them once and nothing else. `fit` and `compare_lags` fail with `:lag_too_long` exactly when there are fewer than (series + 1) × (lag + 1) periods. The reason that `Dataset` gives, and which series count as redundant, are only tested.
 
 ## What's checked as it runs
 No call returns a NaN or an infinity. Results are checked on every call, and one that's too large fails with `:overflow`. What's proved is that no score, root, constant, coefficient, test, forecast, interval, response, share or long-run result gets past those checks. Indexes are checked as the code runs too, and it isn't proved that a call never panics.
