@@ -5,6 +5,7 @@ pub module
 part dataset, regression, lags, model, dynamics, stability, responses, forecast, prediction
 
 import math
+import sorted
 import ./numerics/distributions
 import ./numerics/eigenvalues
 import ./numerics/proportions { make_a_whole, shares_of }

@@ -122,11 +122,12 @@ fn Scale.of(series: Series) -> Scale {
   // The distance between two finite numbers can overflow, and then the largest unit will do.
   exponent = min(high - low, F64.max_value()).frexp().1 - 1
   unit = F64(1).ldexp(exponent)
-  Scale {
-    unit,
-    exponent,
-    center: math.sum_of(series.values, value => value / unit) / F64(series.values.size),
-  }
+
+  // Each column of a regression holds more than half of the periods, so the median is within its
+  // range. The mean needn't be, and subtracting it could then cost that column its digits.
+  median = sorted.quantiles(series.values.map(value => value / unit), [0.5])
+    else panic("a series has values, and they're finite")
+  Scale { unit, exponent, center: median[0] }
 }
 
 // Turns a scaled value back into the user's units.
