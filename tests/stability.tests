@@ -94,6 +94,18 @@ test "series that are nearly alike have the roots of the same series unmixed" {
   }
 }
 
+// The slopes of a and b are (35, -29) / 37 and (-4, -21) / 37, which makes a root of exactly 1.
+// Mixing them keeps that root, and every value is a whole number that a float holds exactly.
+test "a root of exactly 1 is unstable in series that are nearly alike" {
+  a: List<F64> = [4.0, 5.0, 5.0, 3.0, 4.0, 3.0, 1.0]
+  b: List<F64> = [1.0, 0.0, 3.0, 0.0, 3.0, 2.0, 1.0]
+  size = F64(each(1..10)) * each(1e8, 1e9, 1e10)
+  first = a.map(value => value * size)
+  model = dataset_of([first, List.filled_by(7, at => first[at] + b[at])]).fit(1)
+  expect model.long_run() fails :unstable(_)
+  expect not model.is_stable()
+}
+
 test "long-run results are the plain version's, or withheld" (sample: Sample, is_growing: Bool) {
   var columns = sample.columns()
   periods = columns[0].size
