@@ -15,7 +15,7 @@ SPEC.md is a short brief. These are the choices that the owner is likeliest to w
 6. Data that can't support a fit is refused with a reason. I never get a NaN or an infinity as an answer.
 
 ## Other rules
-- A system is stable if no root is larger than 0.99999999, so that rounding can't pass off a root of 1.
+- A system is stable if no root is larger than 0.99999999 or within `root_error` of 1, so that rounding doesn't pass off a root of 1. That error is far under 1e-8 for ordinary data. It's about 1e-4 for series that agree to nine digits, and 1e-6 for one that's a billion standard deviations from zero. A system that's in doubt counts as unstable.
 - Lag 0 is a candidate, and a tie goes to the shorter lag. A model of lag 0 is stable. Its list of prediction tests is empty, and asking it for one test fails.
 - `fit` uses every row that its lag allows, which can be more than the comparison used.
 - A lag needs (series + 1) × (lag + 1) periods.

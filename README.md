@@ -43,12 +43,12 @@ demo/main.stet is a longer program, which prints a full report on a made-up shop
 | `dataset.compare_lags(max_lag)` | AIC, BIC and Hannan-Quinn scores for each lag from 0 up. `.best()` chooses by BIC, or by the criterion that you pass. |
 | `dataset.fit(lag)` | A model, fitted by least squares with a constant. `longest_lag()` is the most that the data allows. |
 | `model.constant(series)`, `model.coefficients(cause, effect)` | The fitted equations. |
-| `model.is_stable()`, `model.root_moduli` | Whether the system settles down, and the sizes of its roots. |
+| `model.is_stable()`, `model.root_moduli`, `model.root_error` | Whether the system settles down, the sizes of its roots, and an estimate of how far rounding could have moved one that's near 1. |
 | `model.prediction_tests()` | A Granger F test for each pair. `test_prediction(causes, effect)` tests several causes together. |
 | `model.forecast(periods)` | `.path(series)` has means, standard errors and intervals. `.covariance(a, b)` says how two series' errors move together. |
 | `model.responses(periods)` | `.path(shock, series)` follows a shock of one standard deviation, starting in its own period. `cumulative_responses` has the running totals. |
 | `model.error_shares(periods)` | `.path(shock, series)` is that shock's share of the series' forecast error variance, starting one period ahead. |
-| `model.long_run()` | `.effect(shock, series)` is the total response, and `.mean(series)` is where forecasts end up. It fails with `:unstable` if the system doesn't settle down. |
+| `model.long_run()` | `.effect(shock, series)` is the total response, and `.mean(series)` is where forecasts end up. It fails with `:unstable` if the system doesn't settle down, or rounding leaves that in doubt. |
 
 A call that can't answer fails with a `Problem`, such as a missing value, a lag that's too long, or a series that follows exactly from the others.
 
@@ -64,7 +64,7 @@ A call may refuse to answer. Except where a line says when it does, these are ab
 - **Common rows.** Every lag from 0 to `max_lag` is scored from a regression that was given one row for each period from `max_lag` on, and no other. Each row holds that period's values and those of the `max_lag` periods before it. The arithmetic from those rows to a score is only tested, against separate fits.
 - **The best lag.** No candidate scores lower than the one that `best` picks, and no shorter lag ties with it. That the default is BIC is only tested.
 - **Immediate effects.** A shock's first number is exactly zero for every series that's named earlier in the order, in `responses`, `cumulative_responses` and `error_shares`. The proof runs from the order that you pass to the number that you read.
-- **Stability.** `is_stable()` is true exactly when no root that was found is larger than 0.99999999. `long_run` fails with `:unstable` exactly when it's false, and the failure holds the largest of those roots. Finding the roots is only tested.
+- **Stability.** `is_stable()` is true exactly when no root that was found is larger than 0.99999999 or within `root_error` of 1. `long_run` fails with `:unstable` exactly when it's false, and the failure holds the largest of those roots. Finding the roots, and that `root_error` covers their rounding, are only tested. It's an estimate, which roots that nearly coincide could exceed.
 - **Error shares.** In every period, the shocks' shares of a series' error are each between 0 and 1, and add up to 1, give or take 1e-15 for each series. This also runs to the numbers that you read. That each shock gets the right share is only tested.
 - **Your series.** However you list them, each place in the order holds the values of the series with that name, centered and scaled. `fit` is given one row of them for each period from its lag on.
 - **Refusals.** `Dataset` succeeds exactly when there's at least one series, they have different names, the same number of periods and more periods than there are series, each is finite and not constant, and the order names each of them once and nothing else. `fit` and `compare_lags` fail with `:lag_too_long` exactly when there are fewer than (series + 1) × (lag + 1) periods. The reason that `Dataset` gives, and which series count as redundant, are only tested.

@@ -49,6 +49,8 @@ Problem is Shown {
       :lag_too_long(limit) => "lag {limit.lag} is too long, as the data allows {limit.longest}"
       :redundant_series(name) => "{name} follows exactly from the other series or from the past"
       :nothing_to_test => "a test needs at least one cause, and a lag of at least 1"
+      :unstable(modulus) if modulus < 1.0 =>
+        "the system may not settle down, as a root of size {modulus} is within rounding of 1"
       :unstable(modulus) => "the system doesn't settle down, as it has a root of size {modulus}"
       :roots_not_found => "the search for the system's roots didn't converge"
       :overflow => "the answer is too large for a 64-bit float"

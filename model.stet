@@ -10,6 +10,9 @@ pub type Model {
   // The moduli of the companion matrix's eigenvalues, largest first. Each is the factor by which
   // one pattern of movement grows or shrinks in a period.
   pub readonly root_moduli: List<F64>,
+
+  // A generous estimate of how far rounding could have moved a root that's near 1.
+  pub readonly root_error: F64,
   scales: List<Scale>,
   regression: Regression,
   dynamics: Dynamics,
@@ -19,6 +22,7 @@ pub type Model {
 }
   claim @dynamics.impacts.size == @order.size
   claim every modulus in @root_moduli { modulus.is_finite() and modulus <= @root_moduli[0] }
+  claim @root_error.is_finite()
 
 // Regresses each series on a constant and the last `lag` values of all of them, by least squares.
 pub fn Dataset.fit(self, lag: Size) -> Model fails Problem {
@@ -34,11 +38,13 @@ pub fn Dataset.fit(self, lag: Size) -> Model fails Problem {
   past = @terms(lag).filter(term => term.delay > 0)
   predictors = [1.0] + past.map(term => @scaled[term.series][@periods - term.delay])
   latest = regression.triangle.coordinates(predictors)
+  centers = past.map(term => @scales[term.series].center)
   Model {
     order: @order,
     lag,
     rows: regression.rows,
     root_moduli: dynamics.root_moduli(),
+    root_error: finite(regression.root_error(centers, latest)),
     scales: @scales,
     regression,
     dynamics,

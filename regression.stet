@@ -121,20 +121,25 @@ fn Dataset.terms(self, lag: Size) -> List<Term> {
 
 // Finds a term that the ones before it explain so well that what's left could be rounding. Its
 // weights, or its shock, would mean nothing.
-//
-// A column of the inverse mixes the terms up to its own into a column of length 1, so it shows how
-// much their rounding is magnified. That grows with a series' distance from zero, which is why the
-// diagonal alone won't do.
 fn Dataset.first_redundant(self, terms: [Term], triangle: Triangle, rows: Rows) -> Term? {
   magnitudes = terms.map(term => @scales[term.series].center.abs() + 2.0)
-  inverse = triangle.inverse()
-  for at, term in terms {
-    mix = inverse[at + 1][1..]
-    magnified = math.sum_of_pairs(mix, magnitudes[..=at], (weight, size) => weight.abs() * size)
-    if not (magnified * rounding * F64(rows.count).sqrt() < 1.0) { return term }
+  for at, magnified in magnifications(triangle, magnitudes) {
+    if not (magnified * rounding * F64(rows.count).sqrt() < 1.0) { return terms[at] }
   }
 
   none
+}
+
+// Returns how much rounding is magnified in each of the first few terms, given their magnitudes.
+//
+// A column of the inverse mixes the terms up to its own into a column of length 1, and their
+// rounding with them. That grows with a series' distance from zero, which is why the diagonal alone
+// won't do.
+fn magnifications(triangle: Triangle, magnitudes: [F64]) -> List<F64> {
+  inverse = triangle.inverse()
+  List.filled_by(magnitudes.size, at => {
+    math.sum_of_pairs(inverse[at + 1][1..], magnitudes[..=at], (mix, size) => mix.abs() * size)
+  })
 }
 
 // Counts the predictors that reach back no further than `lag`.

@@ -6,12 +6,37 @@ part of autoregression
 // this close to 1 would take hundreds of millions of periods to settle.
 const largest_stable_modulus = 0.99999999
 
-// Whether the effects of every shock die away.
+// Centering a series that's far from zero is exact. So its level only brings the rounding of the
+// user's own values, which is taken to be this share of them.
+const level_rounding = 1e-15
+
+// Estimates how far rounding could have moved a root that's near 1. `centers` has what was
+// subtracted from each predictor after the constant.
+//
+// The transition is made of the predictors in the triangle's coordinates, so it has their rounding,
+// as magnified by series that are nearly alike or far from zero. Its entries are at most 1, but for
+// what the latest state adds, which is large if the data ends with an outlier. Roots that nearly
+// coincide move further than the entries do, and only the slack in `rounding` covers that.
+fn Regression.root_error(self, centers: [F64], latest: State) -> F64 {
+  errors = List.filled_by(centers.size, at => {
+    level = centers[at].abs() * F64(@rows.count).sqrt()
+    rounding * length_of(@triangle.columns[at + 1]) + level_rounding * level
+  })
+
+  var worst = 0.0
+  for magnified in magnifications(@triangle, errors) { worst = max(worst, magnified) }
+  worst * (1.0 + length_of(latest))
+}
+
+fn length_of(values: [F64]) -> F64 { math.dot(values, values).sqrt() }
+
+// Whether the effects of every shock die away. It's false if rounding leaves that in doubt.
 pub fn Model.is_stable(self) -> Bool {
   // This is the limit in NOTES.md. It's written out so that the claim doesn't move with the code.
-  claim result == every modulus in @root_moduli { modulus <= 0.99999999 }
+  claim result
+    == every modulus in @root_moduli { modulus <= 0.99999999 and modulus + @root_error < 1.0 }
 
-  @root_moduli.all(modulus => modulus <= largest_stable_modulus)
+  @root_moduli.all(modulus => modulus <= largest_stable_modulus and modulus + @root_error < 1.0)
 }
 
 // Where a stable system ends up. Only `Model.long_run` makes one.

@@ -1,4 +1,4 @@
-import autoregression { Model }
+import autoregression { Model, Problem }
 import ./plain
 import ./samples { Sample, dataset_of, expect_near, growing, noise }
 
@@ -136,4 +136,39 @@ test "the running total of a response approaches its long-run effect" {
   (shock, series) = ("s{each(0..3)}", "s{each(0..3)}")
   total = model.cumulative_responses(200).path(shock, series)[199]
   expect_near(model.long_run().effect(shock, series), total)
+}
+
+test "in ordinary data, rounding is far too small to move the limit" (sample: Sample) {
+  expect 0.0 <= sample.dataset().fit(sample.lag).root_error < 1e-10
+}
+
+test "the roots' error is about 1e-13 over the series' likeness, and 1e-15 times their level" {
+  (a, b) = (noise(1, 200), noise(2, 200))
+  alike = dataset_of([a, List.filled_by(200, at => a[at] + 1e-9 * b[at])]).fit(1)
+  expect 1e-4 < alike.root_error < 3e-4
+  expect 1e-6 < dataset_of([a.map(value => value + 1e9)]).fit(1).root_error < 2e-6
+}
+
+test "a system that's far from zero, or ends in a wild value, can still be stable" {
+  expect dataset_of([growing(1, 200, 0.95).map(value => value + 1e12)]).fit(1).is_stable()
+  expect dataset_of([List.filled_by(600, at => [0.0, 2.0, 1.0][at % 3]) + [1e11]])
+    .fit(1)
+    .is_stable()
+}
+
+// Both series are at their means in the period before the last, so the jump can't move a root.
+test "the roots' error allows for a last value that breaks the likeness of two series" {
+  a: List<F64> = [3.0, -1.0, 2.0, -4.0, -2.0, 1.0, 1.0, 0.0, 2.0]
+  b: List<F64> = [1.0, 2.0, -3.0, 0.0, 1.0, -2.0, 1.0, 0.0, 0.0]
+  first = a.map(value => value * 1e7)
+  var second = List.filled_by(9, at => first[at] + b[at])
+  second[8] += each(0.0, 1e3, 1e6)
+  model = dataset_of([first, second]).fit(1)
+  expect model.root_moduli[0].is_near(dataset_of([a, b]).fit(1).root_moduli[0], model.root_error)
+}
+
+test "a refusal only says that a system doesn't settle down if its root has reached 1" {
+  expect "{Problem.unstable(1.0)}" == "the system doesn't settle down, as it has a root of size 1"
+  expect "{Problem.unstable(0.9999)}"
+    == "the system may not settle down, as a root of size 0.9999 is within rounding of 1"
 }
