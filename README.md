@@ -64,7 +64,7 @@ A call may refuse to answer. Except where a line says when it does, these are ab
 - **Common rows.** Every lag from 0 to `max_lag` is scored from a regression that was given one row for each period from `max_lag` on, and no other. Each row holds that period's values and those of the `max_lag` periods before it. The arithmetic from those rows to a score is only tested, against separate fits.
 - **The best lag.** No candidate scores lower than the one that `best` picks, and no shorter lag ties with it. That the default is BIC is only tested.
 - **Immediate effects.** A shock's first number is exactly zero for every series that's named earlier in the order, in `responses`, `cumulative_responses` and `error_shares`. The proof runs from the order that you pass to the number that you read.
-- **Stability.** `is_stable()` is true exactly when no root that was found is larger than 0.99999999 or within `root_error` of 1. `long_run` fails with `:unstable` exactly when it's false, and the failure holds the largest of those roots. Finding the roots, and that `root_error` covers their rounding, are only tested. It's an estimate, which roots that nearly coincide could exceed.
+- **Stability.** A model has series × lag roots. `is_stable()` is true exactly when no root that was found is larger than 0.99999999 or within `root_error` of 1. `long_run` fails with `:unstable` exactly when it's false, and the failure holds the largest of those roots. Finding the roots, and that `root_error` covers their rounding, are only tested. It's an estimate, which roots that nearly coincide could exceed.
 - **Error shares.** In every period, the shocks' shares of a series' error are each between 0 and 1, and add up to 1, give or take 1e-15 for each series. This also runs to the numbers that you read. That each shock gets the right share is only tested.
 - **Your series.** However you list them, each place in the order holds the values of the series with that name, centered and scaled. `fit` is given one row of them for each period from its lag on.
 - **Refusals.** `Dataset` succeeds exactly when there's at least one series, they have different names, the same number of periods and more periods than there are series, each is finite and not constant, and the order names each of them once and nothing else. `fit` and `compare_lags` fail with `:lag_too_long` exactly when there are fewer than (series + 1) × (lag + 1) periods. The reason that `Dataset` gives, and which series count as redundant, are only tested.

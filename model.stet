@@ -22,6 +22,7 @@ pub type Model {
 }
   claim @dynamics.impacts.size == @order.size
   claim every modulus in @root_moduli { modulus.is_finite() and modulus <= @root_moduli[0] }
+  claim @root_moduli.size == @order.size * @lag  // No root is left out.
   claim @root_error.is_finite()
 
 // Regresses each series on a constant and the last `lag` values of all of them, by least squares.

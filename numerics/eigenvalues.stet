@@ -13,6 +13,7 @@ const sweeps_between_nudges = 10
 pub fn moduli(take rows: List<List<F64>>) -> List<F64>? {
   require rows.all(row => row.size == rows.size)
 
+  claim if result is some(sizes) { sizes.size == (old rows).size }
   claim if result is some(sizes) {
     every size in sizes { size.is_finite() and size <= sizes[0] }
   }
