@@ -53,7 +53,7 @@ Problem is Shown {
         "the system may not settle down, as a root of size {modulus} is within rounding of 1"
       :unstable(modulus) => "the system doesn't settle down, as it has a root of size {modulus}"
       :roots_not_found => "the search for the system's roots didn't converge"
-      :overflow => "the answer is too large for a 64-bit float"
+      :overflow => "the answer, or a step toward it, is too large for a 64-bit float"
     }
   }
 }
