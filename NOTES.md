@@ -5,6 +5,9 @@ SPEC.md is a short brief. These are the choices that the owner is likeliest to w
 - **Is a constant enough?** Each equation has a constant, and no trend, seasons or outside inputs.
 - **What does an unstable fit still give?** Only long-run results are withheld. Forecasts, responses, error shares and tests of prediction cover a finite span, so they're still given.
 - **How large is a shock?** One standard deviation of the surprise in its series that the earlier series don't account for.
+- **Should a series that wanders or trends get long-run effects?** It does if its fitted roots are stable, as they are for over 9 in 10 random walks or noisy trends of 200 periods. The alternative is to test for a unit root, and withhold them unless it's ruled out.
+- **Should a comparison skip the lags that can't be fitted?** If a series is redundant at `max_lag`, the whole comparison is refused. A promotion that began five periods ago does that from `max_lag` 5 on. The alternative is to score the shorter lags, and say which were left out.
+- **How far ahead must an unstable system be traced?** Its forecasts and shares fail with `:overflow` once an error is about 1e154 times its series' range, even if the answer would fit. With a root of 1.1, that's about 3,900 periods. The alternative is to rescale the numbers as they grow.
 
 ## Rules that must always hold
 1. Candidate lags are compared on exactly the same rows.
@@ -22,7 +25,7 @@ SPEC.md is a short brief. These are the choices that the owner is likeliest to w
 - Scores use the residuals' covariance divided by the rows, and count the constants as coefficients. Shocks, forecast errors and tests divide by the rows less the coefficients in one equation.
 - A prediction test is the F test of the effect's own equation. A series may be tested as its own cause.
 - Missing values aren't filled in or skipped, and a constant series is refused.
-- A series is refused as redundant if the others and the past explain it to about 13 digits of the values involved. The one that's named is the first that the terms before it explain. If that happens at `max_lag`, the whole comparison is refused.
+- A series is refused as redundant if the others and the past explain it to about 13 digits of the values involved. A first or last value that's about 1e13 times the series' other changes counts too. The one that's named is the first that the terms before it explain.
 - Names are compared exactly, including their case.
 - A result that's too small for a float becomes 0.
-- An unstable system can fail with `:overflow` before its answer is too large. Forecast errors and shares do once an error is about 1e154 times its series' range, and other paths at about 1e308 times. `responses`, `cumulative_responses`, `error_shares` and `long_run` fail as a whole if any of their numbers overflows.
+- An unstable system's responses fail with `:overflow` at about 1e308 times their series' range, even if they'd fit in its units. `responses`, `cumulative_responses`, `error_shares` and `long_run` fail as a whole if any of their numbers overflows.

@@ -50,29 +50,29 @@ demo/main.stet is a longer program, which prints a full report on a made-up shop
 | `model.error_shares(periods)` | `.path(shock, series)` is that shock's share of the series' forecast error variance, starting one period ahead. |
 | `model.long_run()` | `.effect(shock, series)` is the total response, and `.mean(series)` is where forecasts end up. It fails with `:unstable` if the system doesn't settle down, or rounding leaves that in doubt. |
 
-A call that can't answer fails with a `Problem`, such as a missing value, a lag that's too long, or a series that follows exactly from the others.
+A call that can't answer fails with a `Problem`, such as a missing value, a lag that's too long, or a series that follows exactly from the others. A negative lag or number of periods, or an interval's coverage that isn't strictly between 0 and 1, is outside its parameter's type, and panics.
 
 ## Reading the results
 - Keep `max_lag` well under `longest_lag()`. With few rows to spare, every criterion favors the longest lag.
 - Series that trend or wander often fit with a root just under 1, which counts as stable. Their p-values and long-run effects aren't reliable, so fit their changes instead.
 - Forecast errors take the fitted equations as exact, so intervals from a short history are too narrow. Responses and shares have no error bands.
 
-A study that makes every call takes about a second for 5 series of a million periods at lag 8, and about three for 40 series of 10,000 periods at lag 12. Finding the roots grows with the cube of series × lag.
+A study that makes every call takes about a second for 5 series of a million periods at lag 8, and about three for 40 series of 10,000 periods at lag 12. Finding the roots grows with the cube of series × lag, and `prediction_tests` with that times the number of series, so it can be the slowest call from about 100 series on.
 
 ## What's proved
 A call may refuse to answer. Except where a line says when it does, these are about the calls that answer, and that good data gets an answer is only tested.
 - **Common rows.** Every lag from 0 to `max_lag` is scored from a regression that was given one row for each period from `max_lag` on, and no other. Each row holds that period's values and those of the `max_lag` periods before it. The arithmetic from those rows to a score is only tested, against separate fits.
-- **The best lag.** No candidate scores lower than the one that `best` picks, and no shorter lag ties with it. That the default is BIC is only tested.
+- **The best lag.** No candidate scores lower than the one that `best` picks, and no shorter lag ties with it. That each criterion reads its own score, and that the default is BIC, are only tested.
 - **Immediate effects.** A shock's first number is exactly zero for every series that's named earlier in the order, in `responses`, `cumulative_responses` and `error_shares`. The proof runs from the order that you pass to the number that you read.
 - **Stability.** A model has series × lag roots. `is_stable()` is true exactly when no root that was found is larger than 0.99999999 or within `root_error` of 1. `long_run` fails with `:unstable` exactly when it's false, and the failure holds the largest of those roots. Finding the roots, and that `root_error` covers their rounding, are only tested. It's an estimate, which roots that nearly coincide could exceed.
 - **Error shares.** In every period, the shocks' shares of a series' error are each between 0 and 1, and add up to 1, give or take 1e-15 for each series. This also runs to the numbers that you read. That each shock gets the right share is only tested.
-- **Your series.** However you list them, each place in the order holds the values of the series with that name, centered and scaled. `fit` is given one row of them for each period from its lag on.
+- **Your series.** However you list them, each place in the order holds the values of the series with that name, all divided by one number and shifted by another. `fit` is given one row of them for each period from its lag on. Choosing those two numbers, and undoing them in the answers, are only tested.
 - **Refusals.** `Dataset` succeeds exactly when there's at least one series, they have different names, the same number of periods and more periods than there are series, each is finite and not constant, and the order names each of them once and nothing else. `fit` and `compare_lags` fail with `:lag_too_long` exactly when there are fewer than (series + 1) × (lag + 1) periods. The reason that `Dataset` gives, and which series count as redundant, are only tested.
 
 ## What's checked as it runs
-No call returns a NaN or an infinity. Results are checked on every call, and one that's too large fails with `:overflow`. What's proved is that no score, root, constant, coefficient, test, forecast, interval, response, share or long-run result gets past those checks. Indexes are checked as the code runs too, and it isn't proved that a call never panics.
+No call returns a NaN or an infinity. Results are checked on every call, and one that's too large fails with `:overflow`. What's proved is that no score, root, root error, constant, coefficient, test, forecast, interval, response, share or long-run result gets past those checks. Indexes are checked as the code runs too, and it isn't proved that a call never panics.
 
 ## What's only tested
 That the numbers are those of the least-squares fit is only tested. Equations, scores, the largest root, the product of the roots, F statistics, p-values, forecasts, responses, shares and long-run results are compared with a plain textbook version on generated systems. Eigenvalues and probabilities are compared with values from mpmath.
 
-Other tests follow the answers through changes of units, names, listing and order. They also cover both sides of the limits on stable roots and redundant series, overflows, series that are nearly alike, odd data, and how often intervals and F tests are right.
+Other tests follow the answers through changes of units, names, listing and order. They also cover both sides of the limits on stable roots and redundant series, systems on the edge of stability, overflows, series that are nearly alike, wild values, odd data, and how often intervals and F tests are right.
