@@ -1,7 +1,7 @@
 // Systems on the edge of stability, in forms that make their roots hard to find. Mixing series,
 // adding a level and changing units don't move a least-squares root. They only add rounding.
 import ./plain
-import ./samples { Sample, dataset_of, expect_near }
+import ./samples { Sample, dataset_of }
 
 // Each series after the first differs from it only from this digit on.
 type Likeness = Int where 0 <= it <= 10
