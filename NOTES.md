@@ -1,13 +1,7 @@
 # Notes
 
 ## Open questions
-SPEC.md is a short brief. These are the choices that the owner is likeliest to want otherwise.
-- **Is a constant enough?** Each equation has a constant, and no trend, seasons or outside inputs.
-- **What does an unstable fit still give?** Only long-run results are withheld. Forecasts, responses, error shares and tests of prediction cover a finite span, so they're still given.
-- **How large is a shock?** One standard deviation of the surprise in its series that the earlier series don't account for.
-- **Should a series that wanders or trends get long-run effects?** It does if its fitted roots are stable, as they are for over 9 in 10 random walks or noisy trends of 200 periods. The alternative is to test for a unit root, and withhold them unless it's ruled out.
-- **Should a comparison skip the lags that can't be fitted?** If a series is redundant at `max_lag`, the whole comparison is refused. A promotion that began five periods ago does that from `max_lag` 5 on. The alternative is to score the shorter lags, and say which were left out.
-- **How far ahead must an unstable system be traced?** Its forecasts and shares fail with `:overflow` once an error is about 1e154 times its series' range, even if the answer would fit. With a root of 1.1, that's about 3,900 periods. The alternative is to rescale the numbers as they grow.
+- **May `Problem` gain cases?** A level that's refused has to have its own reason, so it has gained some. A program that uses no trend, seasons or inputs never meets them. But if it has a `match` that lists every case, it needs an `else` arm before it compiles again, which is the one exception to rule 8. The alternative is a second set of types for studies that have those terms.
 
 ## Rules that must always hold
 1. Candidate lags are compared on exactly the same rows.
@@ -16,16 +10,29 @@ SPEC.md is a short brief. These are the choices that the owner is likeliest to w
 4. The numbers I get are those of the least-squares fit to my data, whatever units I use and however I list the series.
 5. The shocks' shares of a series' forecast error are each between 0 and 1, and add up to 1.
 6. Data that can't support a fit is refused with a reason. I never get a NaN or an infinity as an answer.
+7. Changing my plan for one period leaves the forecasts of all earlier periods, and every standard error, exactly as they were.
+8. A program that uses no trend, seasons or inputs runs as it did before there were any, with the same answers.
+
+Rules 1 to 6 hold with a trend, seasons and inputs too.
 
 ## Other rules
 - A system is stable if no root is larger than 0.99999999 or within `root_error` of 1, so that rounding doesn't pass off a root of 1. That error is far under 1e-8 for ordinary data. It's about 1e-4 for series that agree to nine digits, and 1e-6 for one that's a billion standard deviations from zero. A system that's in doubt counts as unstable.
-- Lag 0 is a candidate, and a tie goes to the shorter lag. A model of lag 0 is stable. Its list of prediction tests is empty, and asking it for one test fails.
-- `fit` uses every row that its lag allows, which can be more than the comparison used.
-- A lag needs (series + 1) × (lag + 1) periods.
-- Scores use the residuals' covariance divided by the rows, and count the constants as coefficients. Shocks, forecast errors and tests divide by the rows less the coefficients in one equation.
-- A prediction test is the F test of the effect's own equation. A series may be tested as its own cause.
+- Lag 0 is a candidate, and a tie goes to the shorter lag. A model of lag 0 is stable. Its list of prediction tests is empty, and asking it to test only series fails.
+- A fit starts at its lag or the longest delay of an input, whichever is greater, which can give it more rows than the comparison used. A comparison does likewise with its longest lag, and every candidate has the trend, seasons and inputs.
+- A fit needs as many rows as one equation's coefficients plus the number of series. If even lag 0 has too few, `Dataset` refuses the data.
+- A comparison is refused whole if its longest lag can't be fitted.
+- Scores use the residuals' covariance divided by the rows, and count the constant, trend, seasons and inputs as coefficients. Shocks, forecast errors and tests divide by the rows less the coefficients in one equation.
+- A prediction test is the F test of the effect's own equation. A series may be tested as its own cause, and series and inputs may be tested together. Tests of the trend and the seasons give "trend" or "seasons" as their cause.
+- Asking for the weight or the test of a trend or seasons that the study doesn't have is refused.
+- A shock is one standard deviation of the surprise in its series that the earlier series don't account for.
+- The fitted roots alone decide whether a wandering series gets long-run effects.
+- With a trend, seasons or inputs, the long-run level is refused. If the system is unstable too, that's the reason given.
 - Missing values aren't filled in or skipped, and a constant series is refused.
-- A series is refused as redundant if the others and the past explain it to about 13 digits of the values involved. A first or last value that's about 1e13 times the series' other changes counts too. The one that's named is the first that the terms before it explain.
+- A series is refused as redundant if the others, the past, the trend, seasons and inputs explain it to about 13 digits of the values involved. A first or last value that's about 1e13 times the series' other changes counts too. The one that's named is the first that the terms before it explain.
+- An input is refused in the same way if, at any of its delays, the constant, trend, seasons, earlier-listed inputs and its own shorter delays explain it on the rows used. One that never changes at all is refused by `Dataset`.
+- A plan may list its inputs in any order, each once. Its periods are numbered on from the data's, so after 22 periods its first value is in period 22.
+- `forecast` can't fail, so if the model has inputs, it's reading that forecast that's refused for want of a plan. That holds even for no periods.
 - Names are compared exactly, including their case.
 - A result that's too small for a float becomes 0.
-- An unstable system's responses fail with `:overflow` at about 1e308 times their series' range, even if they'd fit in its units. `responses`, `cumulative_responses`, `error_shares` and `long_run` fail as a whole if any of their numbers overflows.
+- An unstable fit keeps its results over a finite span. Its forecasts and shares fail with `:overflow` once an error is about 1e154 times its series' range, and its responses at about 1e308 times, even if the answer would fit. So do forecasts from a plan that's about 1e308 times its input's range.
+- `responses`, `cumulative_responses`, `error_shares`, `long_run` and a forecast's `path` fail as a whole if any of their numbers overflows. An input's long-run total only fails when it's read.
