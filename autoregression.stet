@@ -2,7 +2,7 @@
 
 pub module
 
-part dataset, regression, lags, model, dynamics, stability, responses, forecast, prediction
+part dataset, known, regression, lags, model, dynamics, stability, responses, forecast, prediction
 
 import math
 import sorted
@@ -24,6 +24,8 @@ pub type Problem =
   | lag_too_long(LagLimit)
   | redundant_series(Text)
   | nothing_to_test
+  | no_trend
+  | no_single_level
   | unstable(F64)  // It holds the modulus of the largest root.
   | roots_not_found
   | overflow
@@ -49,6 +51,8 @@ Problem is Shown {
       :lag_too_long(limit) => "lag {limit.lag} is too long, as the data allows {limit.longest}"
       :redundant_series(name) => "{name} follows exactly from the other series or from the past"
       :nothing_to_test => "a test needs at least one cause, and a lag of at least 1"
+      :no_trend => "the study has no trend"
+      :no_single_level => "with a trend, seasons or inputs, forecasts approach no single level"
       :unstable(modulus) if modulus < 1.0 =>
         "the system may not settle down, as a root of size {modulus} is within rounding of 1"
       :unstable(modulus) => "the system doesn't settle down, as it has a root of size {modulus}"

@@ -13,6 +13,7 @@ pub type Dataset {
   // These follow `order`, as does everything that's worked out from them.
   scales: List<Scale>,
   scaled: List<List<F64>>,
+  known: Known,
 }
   claim @scaled.size == @order.size and every values in @scaled { values.size == @periods }
 
@@ -26,8 +27,13 @@ type Scale { unit: F64, exponent: Int, center: F64 }
 
 // `order` names every series once. Within one period, a shock to a series can move those that come
 // after it, and never those that come before it.
-pub fn Dataset.new(series: [Series], order: [Text]) -> Dataset fails Problem {
-  claim succeeds == (are_usable(series) and names_each_once(order, series))
+//
+// With `trend`, every equation also has the period's number, counting from 0 at the first value.
+pub fn Dataset.new(series: [Series], order: [Text], trend: Bool = false) -> Dataset fails Problem {
+  claim succeeds
+    == (are_usable(series)
+      and names_each_once(order, series)
+      and series[0].values.size >= 1 + (if trend { 1 } else { 0 }) + series.size)
   claim if succeeds { result.order == order and are_distinct(order) }
   claim if succeeds {
     every each in series { each.values.size == result.periods }
@@ -48,9 +54,8 @@ pub fn Dataset.new(series: [Series], order: [Text]) -> Dataset fails Problem {
     fail :not_aligned(odd.name)
   }
 
-  if periods <= series.size {
-    fail :too_few_periods(Shortfall { periods, needed: series.size + 1 })
-  }
+  needed = 1 + (if trend { 1 } else { 0 }) + series.size
+  if periods < needed { fail :too_few_periods(Shortfall { periods, needed }) }
 
   names = series.map(each => each.name)
   refuse_repeats(names)
@@ -62,10 +67,10 @@ pub fn Dataset.new(series: [Series], order: [Text]) -> Dataset fails Problem {
   for at in listed_at {
     scale = Scale.of(series[at])
     scales.push(scale)
-    scaled.push(series[at].values.map(value => value / scale.unit - scale.center))
+    scaled.push(series[at].values.map(value => scale.scaled(value)))
   }
 
-  Dataset { order, periods, scales, scaled }
+  Dataset { order, periods, scales, scaled, known: Known.of(periods, trend) }
 }
 
 // The series at this place in the order is these values, scaled.
@@ -129,6 +134,8 @@ fn Scale.of(series: Series) -> Scale {
     else panic("a series has values, and they're finite")
   Scale { unit, exponent, center: median[0] }
 }
+
+fn Scale.scaled(self, value: F64) -> F64 { value / @unit - @center }
 
 // Turns a scaled value back into the user's units.
 fn Scale.level(self, scaled: F64) -> F64 { (scaled + @center) * @unit }

@@ -5,13 +5,15 @@
 // huge coefficients that cancel, and that matrix magnifies rounding by their square, which can make
 // an unstable system look stable. In these coordinates it's the same system, with modest entries.
 //
-// A state's first entry stands for the constant, and never changes.
+// A state's first entries stand for the known terms, and the transition never changes them.
 
 part of autoregression
 
 type State = List<F64>
 
 type Dynamics {
+  known_count: Size,
+
   // Row i is what one unit of a state's entry i becomes a period later.
   transition: List<State>,
 
@@ -32,23 +34,29 @@ fn Dynamics.of(regression: Regression) -> Dynamics {
   // A row of the triangle holds the predictors of a state that has a single 1 in it.
   transition = List.filled_by(size, row => {
     predictors = List.filled_by(size, column => triangle.entry(row, column))
-    triangle.coordinates(shifted(predictors, loadings.map(each => each[row])))
+    triangle.coordinates(regression.shifted(predictors, loadings.map(each => each[row])))
   })
 
   impacts = regression.impacts()
-  shocked = impacts.map(impact => triangle.coordinates(shifted(List.filled(size, 0.0), impact)))
-  Dynamics { transition, loadings, impacts, shocked }
+  shocked =
+    impacts.map(impact => triangle.coordinates(regression.shifted(List.filled(size, 0.0), impact)))
+  Dynamics { known_count: regression.known_count, transition, loadings, impacts, shocked }
 }
 
 // Returns the next period's predictors: `newest` comes in, and the oldest values drop out.
-fn shifted(predictors: [F64], newest: [F64]) -> List<F64> {
-  var next = predictors[..1] + newest + predictors[1..]
+fn Regression.shifted(self, predictors: [F64], newest: [F64]) -> List<F64> {
+  var next = predictors[..@known_count] + newest + predictors[@known_count..]
   next.truncate(predictors.size)
   next
 }
 
-// Returns the transition without the constant.
-fn Dynamics.feedback(self) -> List<List<F64>> { @transition[1..].map(row => copy row[1..]) }
+// Returns the state that has these past values, if the constant is the only known term.
+fn Regression.state_after(self, recent: [F64]) -> State { @triangle.coordinates([1.0] + recent) }
+
+// Returns the transition without the known terms.
+fn Dynamics.feedback(self) -> List<List<F64>> {
+  @transition[@known_count..].map(row => copy row[@known_count..])
+}
 
 fn Dynamics.root_moduli(self) -> List<F64> {
   eigenvalues.moduli(@feedback()) else fail Problem.roots_not_found
@@ -62,6 +70,25 @@ fn Dynamics.project(self, start: State, periods: Size) -> List<List<F64>> {
     var next = List.filled(state.size, 0.0)
     for at, weight in state { add_multiple(edit next, weight, @transition[at]) }
     state = next
+  }
+
+  values
+}
+
+// Like `project`, but the known terms have a new row of values in each period. `recent` has the
+// rest of the first period's predictors.
+//
+// Each state is made afresh from a whole row of predictors. It would be quicker to add what the
+// known terms contribute to what the past does, but where a trend nearly explains a series, those
+// two are huge, and their rounding doesn't cancel.
+fn Model.drive(self, recent: [F64], known_rows: [List<F64>]) -> List<List<F64>> {
+  var past = copy recent, values = List<List<F64>>()
+  for known in known_rows {
+    state = @regression.triangle.coordinates(known + past)
+    newest = @dynamics.loadings.map(loading => math.dot(loading, state))
+    past = newest + past
+    past.truncate(recent.size)
+    values.push(newest)
   }
 
   values

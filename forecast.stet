@@ -32,12 +32,14 @@ pub fn Model.forecast(self, periods: Size) -> Forecast {
     covariances.push(covariance)
   }
 
-  Forecast {
-    order: @order,
-    scales: @scales,
-    means: @dynamics.project(@latest, periods),
-    covariances,
+  // `drive` would do for both, but it rounds differently, and rule 8 in NOTES.md keeps the digits.
+  means = if @known.is_only_constant() {
+    @dynamics.project(@regression.state_after(@recent), periods)
+  } else {
+    @drive(@recent, @known.rows(@rows.first + @rows.count, periods))
   }
+
+  Forecast { order: @order, scales: @scales, means, covariances }
 }
 
 // Returns one series' forecasts, starting with the period after the data.

@@ -18,7 +18,7 @@ pub type LagComparison { pub readonly rows: Rows, pub readonly candidates: List<
 
 // Scores every lag from 0 to `max_lag`, on the periods that have `max_lag` periods before them.
 pub fn Dataset.compare_lags(self, max_lag: Size) -> LagComparison fails Problem {
-  claim (fails :lag_too_long(_)) == (@periods < (@order.size + 1) * (max_lag + 1))
+  claim (fails :lag_too_long(_)) == not @has_rows_for(max_lag)
   claim if succeeds {
     result.rows.first == max_lag and result.rows.count == @periods - max_lag
   }

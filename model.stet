@@ -14,42 +14,45 @@ pub type Model {
   // A generous estimate of how far rounding could have moved a root that's near 1.
   pub readonly root_error: F64,
   scales: List<Scale>,
+  known: Known,
   regression: Regression,
   dynamics: Dynamics,
 
-  // The state of the first period after the data.
-  latest: State,
+  // The predictors of the first period after the data, but for the known terms.
+  recent: List<F64>,
 }
   claim @dynamics.impacts.size == @order.size
   claim every modulus in @root_moduli { modulus.is_finite() and modulus <= @root_moduli[0] }
   claim @root_moduli.size == @order.size * @lag  // No root is left out.
   claim @root_error.is_finite()
 
-// Regresses each series on a constant and the last `lag` values of all of them, by least squares.
+// Regresses each series on the known terms and the last `lag` values of all the series, by least
+// squares.
 pub fn Dataset.fit(self, lag: Size) -> Model fails Problem {
   claim if succeeds { result.order == @order and result.lag == lag }
   claim if succeeds {
     result.regression.explains(self, first: lag) and result.rows == result.regression.rows
   }
 
-  claim (fails :lag_too_long(_)) == (@periods < (@order.size + 1) * (lag + 1))
+  claim (fails :lag_too_long(_)) == not @has_rows_for(lag)
 
   regression = @regress(lag)
   dynamics = Dynamics.of(regression)
   past = @terms(lag).filter(term => term.delay > 0)
-  predictors = [1.0] + past.map(term => @scaled[term.series][@periods - term.delay])
-  latest = regression.triangle.coordinates(predictors)
-  centers = past.map(term => @scales[term.series].center)
+  recent = past.map(term => @scaled[term.series][@periods - term.delay])
   Model {
     order: @order,
     lag,
     rows: regression.rows,
     root_moduli: dynamics.root_moduli(),
-    root_error: finite(regression.root_error(centers, latest)),
+    root_error: finite(
+      regression.root_error(centers(@known, @scales, recent.size), recent, dynamics)
+    ),
     scales: @scales,
+    known: @known,
     regression,
     dynamics,
-    latest,
+    recent,
   }
 }
 
@@ -59,8 +62,25 @@ pub fn Model.constant(self, series: Str) -> F64 fails Problem {
 
   at = position(@order, series)
   weights = @regression.weights(at)
-  centers = List.filled_by(weights.size - 1, slot => @scales[slot % @order.size].center)
-  finite(@scales[at].level(weights[0] - math.dot(weights[1..], centers)))
+  shift = math.dot(weights[1..], centers(@known, @scales, @recent.size))
+  finite(@scales[at].level(weights[0] - shift))
+}
+
+// Returns the weight of the period's number in a series' equation.
+pub fn Model.trend(self, series: Str) -> F64 fails Problem {
+  claim if succeeds { result.is_finite() }
+
+  @known_weights(@known.trend_columns(), series)[0]
+}
+
+// Returns the weights of some of the known terms in a series' equation, in the user's units.
+fn Model.known_weights(self, columns: [Int], series: Str) -> List<F64> {
+  to = position(@order, series)
+  weights = @regression.weights(to)
+  columns.map(column => {
+    exponent = @scales[to].exponent - @known.scale(@known.terms[column]).exponent
+    finite(weights[column].ldexp(exponent))
+  })
 }
 
 // Returns the weights of the cause's past values in the effect's equation, from one period back.

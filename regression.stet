@@ -1,4 +1,4 @@
-// Regresses every series on a constant and the recent past of all of them.
+// Regresses every series on the known terms and the recent past of all of them.
 
 part of autoregression
 
@@ -12,9 +12,9 @@ const rounding = 1e-13
 // The periods whose values a regression explains. Periods count from 0.
 pub data Rows { first: Size, count: Size }
 
-// The columns are a constant, every series one period back, every series two periods back, and so
-// on up to `lag`. Those are the predictors. Last comes every series in the row's own period.
-type Regression { lag: Size, series_count: Size, rows: Rows, triangle: Triangle }
+// The columns are the known terms, every series one period back, every series two periods back, and
+// so on up to `lag`. Those are the predictors. Last comes every series in the row's own period.
+type Regression { lag: Size, known_count: Size, series_count: Size, rows: Rows, triangle: Triangle }
 
 // A series as it was `delay` periods before a row's own.
 type Term { series: Int, delay: Int }
@@ -22,7 +22,14 @@ type Term { series: Int, delay: Int }
 // Returns the longest lag that there are enough periods for. Each step of lag uses up a row, and
 // adds a predictor for every series. There also has to be a row to spare for every series, or their
 // shocks couldn't be told apart.
-pub fn Dataset.longest_lag(self) -> Int { @periods / (@order.size + 1) - 1 }
+pub fn Dataset.longest_lag(self) -> Int {
+  (@periods - @known.terms.size - @order.size) / (@order.size + 1)
+}
+
+// There are as many rows as one equation has coefficients, and one more for each series.
+spec fn Dataset.has_rows_for(self, lag: Int) -> Bool {
+  @periods - lag >= @known.terms.size + lag * @order.size + @order.size
+}
 
 // Uses every period that has `lag` periods before it.
 fn Dataset.regress(self, lag: Size) -> Regression {
@@ -36,20 +43,17 @@ fn Dataset.regress(self, lag: Size) -> Regression {
   rows = Rows { first: lag, count: @periods - lag }
   terms = @terms(lag)
   triangle = @factor(terms, rows.first)
-  if @first_redundant(terms, triangle, rows) is some(term) {
-    fail Problem.redundant_series(@order[term.series])
-  }
-
-  Regression { lag, series_count: @order.size, rows, triangle }
+  @refuse_redundant(terms, triangle, rows)
+  Regression { lag, known_count: @known.terms.size, series_count: @order.size, rows, triangle }
 }
 
-// Returns the triangle of a constant and these terms, over the periods from `first` on.
+// Returns the triangle of the known terms and these ones, over the periods from `first` on.
 fn Dataset.factor(self, terms: [Term], first: Size) -> Triangle {
   proved require first <= @periods and @can_reach(terms, first)
 
   claim @fills(result.absorbed, terms, first, @periods)
 
-  var triangle = Triangle(1 + terms.size)
+  var triangle = Triangle(@known.terms.size + terms.size)
   var start = first
   while start < @periods {
     invariant first <= start <= @periods and @fills(triangle.absorbed, terms, first, start)
@@ -68,7 +72,8 @@ fn Dataset.block(self, terms: [Term], start: Int, end: Int) -> List<List<F64>> {
 
   claim @fills(result, terms, start, end)
 
-  var block: List<List<F64>> = [List.filled(end - start, 1.0)]
+  var block =
+    @known.terms.map(term => List.filled_by(end - start, row => @known.value(term, start + row)))
   for term in terms {
     block.push(copy @scaled[term.series][start - term.delay..end - term.delay])
   }
@@ -76,15 +81,17 @@ fn Dataset.block(self, terms: [Term], start: Int, end: Int) -> List<List<F64>> {
   block
 }
 
-// The columns are a constant and these terms, over the periods from `start` up to `end`.
+// The columns are the known terms and these ones, over the periods from `start` up to `end`.
 spec fn Dataset.fills(self, columns: [List<F64>], terms: [Term], start: Int, end: Int) -> Bool {
   end <= @periods
     and @can_reach(terms, start)
-    and columns.size == 1 + terms.size
+    and columns.size == @known.terms.size + terms.size
     and (every column in columns { column.size == end - start })
-    and (every value in columns[0] { value == 1.0 })
+    and (every at, term in @known.terms {
+      every row, value in columns[at] { @known.gives(term, start + row, value) }
+    })
     and every at, term in terms {
-      every row, value in columns[1 + at] {
+      every row, value in columns[@known.terms.size + at] {
         identical(value, @scaled[term.series][start + row - term.delay])
       }
     }
@@ -95,15 +102,15 @@ spec fn Dataset.can_reach(self, terms: [Term], start: Int) -> Bool {
   every term in terms { 0 <= term.series < @order.size and 0 <= term.delay <= start }
 }
 
-// The regression has one row for each period from `first` on, and no other. Each row holds a 1,
-// that period's values, and those of the `lag` periods before it.
+// The regression has one row for each period from `first` on, and no other. Each row holds the
+// known terms, that period's values, and those of the `lag` periods before it.
 spec fn Regression.explains(self, dataset: Dataset, first: Int) -> Bool {
   @rows.first == first
     and @rows.count == dataset.periods - first
     and dataset.fills(@triangle.absorbed, dataset.terms(@lag), first, dataset.periods)
 }
 
-// Returns what's in each column after the constant.
+// Returns what's in each column after the known terms.
 fn Dataset.terms(self, lag: Size) -> List<Term> {
   // Every series is there once for each delay up to `lag`, and its own period comes last.
   claim result.size == (lag + 1) * @order.size
@@ -119,18 +126,28 @@ fn Dataset.terms(self, lag: Size) -> List<Term> {
   })
 }
 
-// Finds a term that the ones before it explain so well that what's left could be rounding. Its
+// Refuses a term that the ones before it explain so well that what's left could be rounding. Its
 // weights, or its shock, would mean nothing.
-fn Dataset.first_redundant(self, terms: [Term], triangle: Triangle, rows: Rows) -> Term? {
-  magnitudes = terms.map(term => @scales[term.series].center.abs() + 2.0)
+fn Dataset.refuse_redundant(self, terms: [Term], triangle: Triangle, rows: Rows) {
+  magnitudes = centers(@known, @scales, terms.size).map(center => center.abs() + 2.0)
   for at, magnified in magnifications(triangle, magnitudes) {
-    if not (magnified * rounding * F64(rows.count).sqrt() < 1.0) { return terms[at] }
+    if magnified * rounding * F64(rows.count).sqrt() < 1.0 { continue }
+    column = at + 1
+    if column >= @known.terms.size {
+      fail Problem.redundant_series(@order[terms[column - @known.terms.size].series])
+    }
   }
-
-  none
 }
 
-// Returns how much rounding is magnified in each of the first few terms, given their magnitudes.
+// Returns what was subtracted from each column after the constant, as far as the first `count` that
+// hold series.
+fn centers(known: Known, scales: [Scale], count: Size) -> List<F64> {
+  known.terms[1..].map(term => known.scale(term).center)
+    + List.filled_by(count, slot => scales[slot % scales.size].center)
+}
+
+// Returns how much rounding is magnified in each of the first few columns after the constant, given
+// their magnitudes.
 //
 // A column of the inverse mixes the terms up to its own into a column of length 1, and their
 // rounding with them. That grows with a series' distance from zero, which is why the diagonal alone
@@ -143,11 +160,11 @@ fn magnifications(triangle: Triangle, magnitudes: [F64]) -> List<F64> {
 }
 
 // Counts the predictors that reach back no further than `lag`.
-fn Regression.predictor_count(self, lag: Size) -> Int { 1 + lag * @series_count }
+fn Regression.predictor_count(self, lag: Size) -> Int { @known_count + lag * @series_count }
 
 // Returns the column of a series, `delay` periods back.
 fn Regression.predictor(self, series: Int, delay: Int) -> Int {
-  1 + (delay - 1) * @series_count + series
+  @known_count + (delay - 1) * @series_count + series
 }
 
 // Returns the column of a series in the row's own period.

@@ -10,22 +10,52 @@ const largest_stable_modulus = 0.99999999
 // user's own values, which is taken to be this share of them.
 const level_rounding = 1e-15
 
-// Estimates how far rounding could have moved a root that's near 1. `centers` has what was
-// subtracted from each predictor after the constant.
+// Estimates how far rounding could have moved a root that's near 1. `subtracted` has the
+// center of each predictor after the constant.
 //
 // The transition is made of the predictors in the triangle's coordinates, so it has their rounding,
 // as magnified by series that are nearly alike or far from zero. Its entries are at most 1, but for
 // what the latest state adds, which is large if the data ends with an outlier. Roots that nearly
 // coincide move further than the entries do, and only the slack in `rounding` covers that.
-fn Regression.root_error(self, centers: [F64], latest: State) -> F64 {
-  errors = List.filled_by(centers.size, at => {
-    level = centers[at].abs() * F64(@rows.count).sqrt()
+fn Regression.root_error(self, subtracted: [F64], recent: [F64], dynamics: Dynamics) -> F64 {
+  errors = List.filled_by(subtracted.size, at => {
+    level = subtracted[at].abs() * F64(@rows.count).sqrt()
     rounding * length_of(@triangle.columns[at + 1]) + level_rounding * level
   })
 
-  var worst = 0.0
-  for magnified in magnifications(@triangle, errors) { worst = max(worst, magnified) }
-  worst * (1.0 + length_of(latest))
+  if @known_count > 1 { return @driven_root_error(errors, dynamics) }
+  greatest(magnifications(@triangle, errors)) * (1.0 + length_of(@state_after(recent)))
+}
+
+// Known terms that change can make the transition large in any period, and not just the last, as
+// when an input foretells a series. So this adds up the three ways in which rounding moves a
+// least-squares fit. `errors` has the rounding of each predictor after the constant.
+fn Regression.driven_root_error(self, errors: [F64], dynamics: Dynamics) -> F64 {
+  if @lag == 0 { return 0.0 }
+  first = @known_count
+
+  // What's explained has rounding of its own, which is large if an input explains a wild value.
+  outcomes = @triangle.columns[@outcome(0)..].map(column => rounding * length_of(column))
+  of_outcomes = magnifications(@triangle, @shifted([0.0] + errors, outcomes)[1..])
+
+  // The predictors' rounding is multiplied by their weights in each entry of the next state.
+  of_weights = List.filled_by(dynamics.transition.size - first, at => {
+    weights = @triangle.solve(dynamics.transition.map(row => row[first + at]))
+    math.sum_of_pairs(weights[1..], errors, (weight, error) => weight.abs() * error)
+  })
+
+  // It also lets some of the residuals into the fit.
+  residuals = greatest(dynamics.shocked.map(length_of)) * F64(@degrees_of_freedom()).sqrt()
+  of_predictors = magnifications(@triangle, errors)
+  greatest(of_outcomes[first - 1..])
+    + greatest(of_weights)
+    + greatest(of_predictors[first - 1..]) * residuals
+}
+
+fn greatest(sizes: [F64]) -> F64 {
+  var found = 0.0
+  for size in sizes { found = max(found, size) }
+  found
 }
 
 fn length_of(values: [F64]) -> F64 { math.dot(values, values).sqrt() }
@@ -40,8 +70,15 @@ pub fn Model.is_stable(self) -> Bool {
 }
 
 // Where a stable system ends up. Only `Model.long_run` makes one.
-pub type LongRun { pub readonly order: List<Text>, effects: List<List<F64>>, means: List<F64> }
-  claim are_finite(@means) and every of_shock in @effects { are_finite(of_shock) }
+pub type LongRun {
+  pub readonly order: List<Text>,
+  effects: List<List<F64>>,
+
+  // There are none if any known term changes.
+  means: List<F64>?,
+}
+  claim if @means is some(means) { are_finite(means) }
+  claim every of_shock in @effects { are_finite(of_shock) }
 
 // Fails with :unstable unless the system settles down. The formulas would still give numbers for an
 // unstable one, but the system never approaches them.
@@ -61,18 +98,21 @@ pub fn Model.long_run(self) -> LongRun fails Problem {
   count = @order.size
   lasting = @dynamics.lasting_loadings()
   effects = List.filled_by(count, shock => List.filled_by(count, series => {
-    later = math.dot(@dynamics.shocked[shock][1..], lasting[series])
+    later = math.dot(@dynamics.shocked[shock][@dynamics.known_count..], lasting[series])
     finite((@dynamics.impacts[shock][series] + later) * @scales[series].unit)
   }))
 
-  // The constant acts like a shock that's repeated in every period.
-  constant = @latest[0]
-  means = List.filled_by(count, series => {
+  means = if @known.is_only_constant() { some(@settled_means(lasting)) } else { none }
+  LongRun { order: @order, effects, means }
+}
+
+// The constant acts like a shock that's repeated in every period.
+fn Model.settled_means(self, lasting: [List<F64>]) -> List<F64> {
+  constant = @regression.state_after(@recent)[0]
+  List.filled_by(@order.size, series => {
     later = math.dot(@dynamics.transition[0][1..], lasting[series])
     finite(@scales[series].level(constant * (@dynamics.loadings[series][0] + later)))
   })
-
-  LongRun { order: @order, effects, means }
 }
 
 // Returns the total of a series' responses to a shock, over all time.
@@ -82,15 +122,18 @@ pub fn LongRun.effect(self, shock: Str, series: Str) -> F64 fails Problem {
   @effects[position(@order, shock)][position(@order, series)]
 }
 
-// Returns the level that a series' forecasts approach.
+// Returns the level that a series' forecasts approach. With a trend, seasons or inputs there isn't
+// one, and this fails with :no_single_level.
 pub fn LongRun.mean(self, series: Str) -> F64 fails Problem {
   claim if succeeds { result.is_finite() }
 
-  @means[position(@order, series)]
+  at = position(@order, series)
+  means = @means else fail :no_single_level
+  means[at]
 }
 
 // Returns loadings that give the total of a series' fitted values over all time, for a state
-// without its constant. With F for the feedback, 1 + F + F^2 + … is the inverse of 1 - F.
+// without its known terms. With F for the feedback, 1 + F + F^2 + … is the inverse of 1 - F.
 fn Dynamics.lasting_loadings(self) -> List<List<F64>> {
   feedback = @feedback()
   size = feedback.size
@@ -98,6 +141,6 @@ fn Dynamics.lasting_loadings(self) -> List<List<F64>> {
     (if row == column { 1.0 } else { 0.0 }) - feedback[row][column]
   }))
 
-  triangle = Triangle.of(columns + @loadings.map(loading => copy loading[1..]))
+  triangle = Triangle.of(columns + @loadings.map(loading => copy loading[@known_count..]))
   List.filled_by(@loadings.size, series => triangle.regress(size + series, size))
 }

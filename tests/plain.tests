@@ -33,20 +33,26 @@ pub fn solved(a: Matrix, b: Matrix) -> Matrix {
   rows.map(row => copy row[a.size..])
 }
 
-// `weights` has a column for each series, and `squares` has the residuals' sums of products.
+// `weights` has a column for each series, and a row for the constant, each past value and then each
+// extra term. `squares` has the residuals' sums of products.
 pub data Fit { lag: Size, rows: Size, weights: Matrix, squares: Matrix }
 
-// Explains the periods from `first` on.
-pub fn fit(columns: Matrix, lag: Size, first: Size) -> Fit { fit_on(columns, columns, lag, first) }
+// Explains the periods from `first` on. Each of the `extras` has a value for every period.
+pub fn fit(columns: Matrix, lag: Size, first: Size, extras: Matrix = []) -> Fit {
+  fit_on(columns, columns, lag, first, extras)
+}
 
 // Uses only the past of `causes`.
-pub fn fit_on(causes: Matrix, columns: Matrix, lag: Size, first: Size) -> Fit {
+pub fn fit_on(causes: Matrix, columns: Matrix, lag: Size, first: Size, extras: Matrix = []) -> Fit {
   count = columns.size
   rows = columns[0].size - first
   y = matrix(rows, count, (row, series) => columns[series][first + row])
-  x = matrix(rows, 1 + causes.size * lag, (row, at) => {
+  first_extra = 1 + causes.size * lag
+  x = matrix(rows, first_extra + extras.size, (row, at) => {
     if at == 0 {
       1.0
+    } else if at >= first_extra {
+      extras[at - first_extra][first + row]
     } else {
       causes[(at - 1) % causes.size][first + row - 1 - (at - 1) / causes.size]
     }
@@ -64,6 +70,11 @@ pub fn Fit.slopes(self, delay: Int) -> Matrix {
   matrix(count, count, (effect, cause) => @weights[1 + (delay - 1) * count + cause][effect])
 }
 
+// Returns the weights of the extra terms in one series' equation.
+pub fn Fit.extra_weights(self, series: Int) -> List<F64> {
+  @weights[1 + @squares.size * @lag..].map(row => row[series])
+}
+
 // Expands along the first row.
 pub fn determinant(a: Matrix) -> F64 {
   if a.is_empty() { return 1.0 }
@@ -77,7 +88,7 @@ pub fn determinant(a: Matrix) -> F64 {
 pub fn Fit.score(self, penalty: F64) -> F64 {
   count = @squares.size
   covariance = matrix(count, count, (i, j) => @squares[i][j] / F64(@rows))
-  determinant(covariance).ln() + penalty * F64(count * (1 + count * @lag)) / F64(@rows)
+  determinant(covariance).ln() + penalty * F64(count * @weights.size) / F64(@rows)
 }
 
 // Returns the largest root's modulus, as the rate at which powers of the companion matrix grow.
@@ -101,7 +112,7 @@ pub fn Fit.growth_rate(self) -> F64 {
 
 pub fn Fit.covariance(self) -> Matrix {
   count = @squares.size
-  matrix(count, count, (i, j) => @squares[i][j] / F64(@rows - 1 - count * @lag))
+  matrix(count, count, (i, j) => @squares[i][j] / F64(@rows - @weights.size))
 }
 
 pub fn cholesky(a: Matrix) -> Matrix {
@@ -144,13 +155,15 @@ pub fn Fit.settled(self, push: Matrix) -> Matrix {
   solved(gap, push)
 }
 
-// Runs the equations forward, and returns the new values of each series.
-pub fn Fit.forecast(self, columns: Matrix, periods: Size) -> Matrix {
+// Runs the equations forward, and returns the new values of each series. The `extras` have to go on
+// for those periods.
+pub fn Fit.forecast(self, columns: Matrix, periods: Size, extras: Matrix = []) -> Matrix {
   var longer = columns
   known = columns[0].size
   for now in known..known + periods {
     for i in 0..columns.size {
       var value = @weights[0][i]
+      for at, weight in @extra_weights(i) { value += weight * extras[at][now] }
       for delay in 1..=@lag {
         value += total(columns.size, j => @slopes(delay)[i][j] * longer[j][now - delay])
       }

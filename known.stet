@@ -1,0 +1,58 @@
+// The terms of an equation that are known in advance: the constant and the trend.
+
+part of autoregression
+
+type KnownTerm = constant | trend
+
+// `terms` are the first predictors of every equation, starting with the constant.
+type Known { terms: List<KnownTerm>, trend: Scale }
+
+fn Known.of(periods: Size, trend: Bool) -> Known {
+  var terms: List<KnownTerm> = [:constant]
+  if trend { terms.push(:trend) }
+
+  exponent = F64(periods).frexp().1 - 1
+  unit = F64(1).ldexp(exponent)
+  Known { terms, trend: Scale { unit, exponent, center: F64(periods) / 2.0 / unit } }
+}
+
+fn Known.is_only_constant(self) -> Bool { @terms.size == 1 }
+
+// Returns a term's scaled value.
+fn Known.value(self, term: KnownTerm, period: Int) -> F64 {
+  match term {
+    :constant => 1.0
+    :trend => @trend.scaled(F64(period))
+  }
+}
+
+fn Known.scale(self, term: KnownTerm) -> Scale {
+  match term {
+    :constant => Scale { unit: 1.0, exponent: 0, center: 0.0 }
+    :trend => @trend
+  }
+}
+
+// Returns every term's value in each of `count` periods from `start` on, period by period.
+fn Known.rows(self, start: Int, count: Size) -> List<List<F64>> {
+  List.filled_by(count, at => @terms.map(term => @value(term, start + at)))
+}
+
+// Returns the places of some of the terms among the predictors.
+fn Known.columns_where(self, is_wanted: fn(KnownTerm) -> Bool) -> List<Int> {
+  List.filled_by(@terms.size, at => at).filter(at => is_wanted(@terms[at]))
+}
+
+fn Known.trend_columns(self) -> List<Int> {
+  columns = @columns_where(term => term is :trend)
+  if columns.is_empty() { fail Problem.no_trend }
+  columns
+}
+
+// A term has this scaled value in a period.
+spec fn Known.gives(self, term: KnownTerm, period: Int, value: F64) -> Bool {
+  match term {
+    :constant => value == 1.0
+    :trend => identical(value, F64(period) / @trend.unit - @trend.center)
+  }
+}

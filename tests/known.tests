@@ -1,0 +1,98 @@
+// Studies with known terms give the answers of the plain version.
+import autoregression { Rows }
+import ./plain
+import ./samples { expect_near }
+import ./studies { Study, ahead }
+
+test "with known terms, the equations are those of the plain version" (study: Study) {
+  lag = study.sample.lag
+  model = study.dataset().fit(lag)
+  expected = study.plain_fit(lag)
+  expect model.rows == Rows { first: study.first_row(), count: expected.rows }
+  for to, effect in model.order {
+    expect_near(model.constant(effect), expected.weights[0][to])
+    for from, cause in model.order {
+      for back, value in model.coefficients(cause, effect) {
+        expect_near(value, expected.slopes(back + 1)[to][from])
+      }
+    }
+
+    var weights = List<F64>()
+    if study.has_trend { weights.push(model.trend(effect)) }
+    expect weights.size == study.extras().size
+    for at, weight in expected.extra_weights(to) { expect_near(weights[at], weight) }
+  }
+}
+
+test "with known terms, each score is that of a separate fit on the common rows" (study: Study) {
+  comparison = study.dataset().compare_lags(study.sample.lag)
+  first = study.first_row()
+  expect comparison.rows == Rows { first, count: study.periods() - first }
+  for lag, candidate in comparison.candidates {
+    expected = study.plain_fit(lag)
+    rows = F64(expected.rows)
+    expect_near(candidate.aic, expected.score(penalty: 2.0))
+    expect_near(candidate.bic, expected.score(penalty: rows.ln()))
+    expect_near(candidate.hannan_quinn, expected.score(penalty: 2.0 * rows.ln().ln()))
+  }
+}
+
+test "with known terms, the forecasts are those of the plain version" (study: Study) {
+  forecast = study.dataset().fit(study.sample.lag).forecast(ahead)
+  expected = study.plain_fit(study.sample.lag)
+  means = expected.forecast(study.columns(), ahead, study.extras())
+  for period in 0..ahead {
+    covariance = expected.error_covariance(period + 1)
+    for i, series in forecast.order {
+      estimate = forecast.path(series)[period]
+      expect_near(estimate.mean, means[i][period])
+      expect_near(estimate.standard_error, covariance[i][i].sqrt())
+    }
+  }
+}
+
+test "with known terms, the responses and shares are those of the plain version" (study: Study) {
+  model = study.dataset().fit(study.sample.lag)
+  expected = study.plain_fit(study.sample.lag)
+  responses = expected.responses(4)
+  covariance = expected.error_covariance(4)
+  for from, shock in model.order {
+    for to, series in model.order {
+      path = model.responses(4).path(shock, series)
+      expect to >= from or path[0] == 0.0
+      for period, move in path { expect_near(move, responses[period][to][from]) }
+      caused = plain.total(4, at => responses[at][to][from].powi(2))
+      expect_near(model.error_shares(4).path(shock, series)[3], caused / covariance[to][to])
+    }
+  }
+}
+
+test "with known terms, the roots and long-run effects are the plain version's" (
+  study: Study,
+  is_growing: Bool,
+) {
+  var columns = study.columns()
+  if is_growing {
+    for at, edit value in columns[0] { value += F64(1000).pow(F64(at) / F64(study.periods())) }
+  }
+
+  model = study.dataset_of(columns).fit(study.sample.lag)
+  expected = plain.fit(columns, model.lag, study.first_row(), study.extras())
+  expect 0.0 <= model.root_error < 1e-9
+  if model.lag > 0 {
+    expect_near(model.root_moduli[0], expected.growth_rate(), tolerance: 1e-7)
+    if expected.growth_rate() >= 1.0 {
+      expect model.long_run() fails :unstable(_)
+      return
+    }
+  }
+
+  long_run = model.long_run()
+  effects = expected.settled(plain.cholesky(expected.covariance()))
+  for to, series in model.order {
+    if not study.extras().is_empty() { expect long_run.mean(series) fails :no_single_level }
+    for from, shock in model.order {
+      expect_near(long_run.effect(shock, series), effects[to][from], tolerance: 1e-6)
+    }
+  }
+}

@@ -1,0 +1,50 @@
+// Made-up studies that have known terms, and the plain version's fit of each.
+import autoregression { Dataset, Series }
+import ./plain { Matrix }
+import ./samples { Sample }
+
+// The plain version is given the known terms for this many periods after the data.
+pub const ahead = 6
+
+pub data Study { sample: Sample, has_trend: Bool }
+
+pub fn Study.periods(self) -> Size { 30 + @sample.extra_periods }
+
+// Returns the known terms other than the constant, in the user's units.
+pub fn Study.extras(self) -> Matrix {
+  var extras = Matrix()
+  length = @periods() + ahead
+  if @has_trend { extras.push(List.filled_by(length, period => F64(period))) }
+  extras
+}
+
+// Each known term moves each series.
+pub fn Study.columns(self) -> Matrix {
+  var columns = @sample.columns()
+  for at, extra in @extras() {
+    for series, edit column in columns {
+      weight = F64((at + 2 * series) % 5 - 1) / 8.0
+      for period, edit value in column { value += weight * extra[period] }
+    }
+  }
+
+  columns
+}
+
+pub fn Study.dataset(self) -> Dataset { @dataset_of(@columns()) }
+
+pub fn Study.dataset_of(self, columns: Matrix) -> Dataset {
+  series = named(columns)
+  Dataset(series, order: series.map(each => each.name), trend: @has_trend)
+}
+
+// Names the columns s0, s1 and so on.
+pub fn named(columns: [List<F64>]) -> List<Series> {
+  List.filled_by(columns.size, at => Series { name: "s{at}", values: columns[at] })
+}
+
+pub fn Study.first_row(self) -> Size { @sample.lag }
+
+pub fn Study.plain_fit(self, lag: Size) -> plain.Fit {
+  plain.fit(@columns(), lag, @first_row(), @extras())
+}
