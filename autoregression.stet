@@ -25,6 +25,7 @@ pub type Problem =
   | redundant_series(Text)
   | nothing_to_test
   | no_trend
+  | no_seasons
   | no_single_level
   | unstable(F64)  // It holds the modulus of the largest root.
   | roots_not_found
@@ -52,6 +53,7 @@ Problem is Shown {
       :redundant_series(name) => "{name} follows exactly from the other series or from the past"
       :nothing_to_test => "a test needs at least one cause, and a lag of at least 1"
       :no_trend => "the study has no trend"
+      :no_seasons => "the study has no seasons"
       :no_single_level => "with a trend, seasons or inputs, forecasts approach no single level"
       :unstable(modulus) if modulus < 1.0 =>
         "the system may not settle down, as a root of size {modulus} is within rounding of 1"

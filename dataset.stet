@@ -29,11 +29,20 @@ type Scale { unit: F64, exponent: Int, center: F64 }
 // after it, and never those that come before it.
 //
 // With `trend`, every equation also has the period's number, counting from 0 at the first value.
-pub fn Dataset.new(series: [Series], order: [Text], trend: Bool = false) -> Dataset fails Problem {
+// With `seasons`, the first value is in season 0, and each other season has an offset from it.
+pub fn Dataset.new(
+  series: [Series],
+  order: [Text],
+  trend: Bool = false,
+  seasons: Cycle? = none,
+) -> Dataset fails Problem {
+  spec known_count =
+    1 + (if trend { 1 } else { 0 }) + (if seasons is some(cycle) { cycle - 1 } else { 0 })
+
   claim succeeds
     == (are_usable(series)
       and names_each_once(order, series)
-      and series[0].values.size >= 1 + (if trend { 1 } else { 0 }) + series.size)
+      and series[0].values.size >= known_count + series.size)
   claim if succeeds { result.order == order and are_distinct(order) }
   claim if succeeds {
     every each in series { each.values.size == result.periods }
@@ -54,7 +63,8 @@ pub fn Dataset.new(series: [Series], order: [Text], trend: Bool = false) -> Data
     fail :not_aligned(odd.name)
   }
 
-  needed = 1 + (if trend { 1 } else { 0 }) + series.size
+  season_count: Size = seasons else 1
+  needed = count_known(trend, season_count) + series.size
   if periods < needed { fail :too_few_periods(Shortfall { periods, needed }) }
 
   names = series.map(each => each.name)
@@ -70,7 +80,7 @@ pub fn Dataset.new(series: [Series], order: [Text], trend: Bool = false) -> Data
     scaled.push(series[at].values.map(value => scale.scaled(value)))
   }
 
-  Dataset { order, periods, scales, scaled, known: Known.of(periods, trend) }
+  Dataset { order, periods, scales, scaled, known: Known.of(periods, trend, season_count) }
 }
 
 // The series at this place in the order is these values, scaled.

@@ -73,6 +73,13 @@ pub fn Model.trend(self, series: Str) -> F64 fails Problem {
   @known_weights(@known.trend_columns(), series)[0]
 }
 
+// Returns each season's offset from season 0 in a series' equation, starting with that one's own 0.
+pub fn Model.season_offsets(self, series: Str) -> List<F64> fails Problem {
+  claim if succeeds { are_finite(result) }
+
+  [0.0] + @known_weights(@known.season_columns(), series)
+}
+
 // Returns the weights of some of the known terms in a series' equation, in the user's units.
 fn Model.known_weights(self, columns: [Int], series: Str) -> List<F64> {
   to = position(@order, series)

@@ -19,6 +19,7 @@ test "with known terms, the equations are those of the plain version" (study: St
 
     var weights = List<F64>()
     if study.has_trend { weights.push(model.trend(effect)) }
+    if study.seasons is not none { weights.extend(model.season_offsets(effect)[1..]) }
     expect weights.size == study.extras().size
     for at, weight in expected.extra_weights(to) { expect_near(weights[at], weight) }
   }

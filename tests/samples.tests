@@ -52,3 +52,9 @@ pub fn growing(seed: u64, periods: Size, factor: F64) -> List<F64> {
   for at in 1..periods { values[at] += factor * values[at - 1] }
   values
 }
+
+// The numbers are given to six decimals.
+pub fn expect_rounded(actual: [F64], expected: [F64]) {
+  expect actual.size == expected.size
+  for at, value in actual { expect value.is_near(expected[at], 5.1e-7) }
+}

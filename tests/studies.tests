@@ -1,12 +1,14 @@
 // Made-up studies that have known terms, and the plain version's fit of each.
-import autoregression { Dataset, Series }
+import autoregression { Cycle, Dataset, Series }
 import ./plain { Matrix }
 import ./samples { Sample }
 
 // The plain version is given the known terms for this many periods after the data.
 pub const ahead = 6
 
-pub data Study { sample: Sample, has_trend: Bool }
+pub data Study { sample: Sample, has_trend: Bool, seasons: Seasons? }
+
+pub type Seasons = Int where 2 <= it <= 5
 
 pub fn Study.periods(self) -> Size { 30 + @sample.extra_periods }
 
@@ -15,6 +17,16 @@ pub fn Study.extras(self) -> Matrix {
   var extras = Matrix()
   length = @periods() + ahead
   if @has_trend { extras.push(List.filled_by(length, period => F64(period))) }
+  if @seasons is some(cycle) {
+    for season in 1..cycle {
+      extras.push(List.filled_by(length, period => if period % cycle == season {
+        1.0
+      } else {
+        0.0
+      }))
+    }
+  }
+
   extras
 }
 
@@ -35,7 +47,12 @@ pub fn Study.dataset(self) -> Dataset { @dataset_of(@columns()) }
 
 pub fn Study.dataset_of(self, columns: Matrix) -> Dataset {
   series = named(columns)
-  Dataset(series, order: series.map(each => each.name), trend: @has_trend)
+  Dataset(
+    series,
+    order: series.map(each => each.name),
+    trend: @has_trend,
+    seasons: @seasons.map(cycle => Cycle(cycle)),
+  )
 }
 
 // Names the columns s0, s1 and so on.

@@ -1,0 +1,44 @@
+import autoregression { Cycle, Dataset, Model, Shortfall }
+import ./samples { dataset_of, expect_rounded, noise }
+import ./studies { named }
+
+fn with_seasons(values: List<F64>, cycle: Cycle) -> Dataset {
+  Dataset(named([values]), ["s0"], seasons: cycle)
+}
+
+fn alternating() -> Model {
+  with_seasons([10.0, 20.0, 12.0, 22.0, 14.0, 24.0, 12.0], 2).fit(0)
+}
+
+test "the first value is in season 0, and forecasts carry on from the last" {
+  model = alternating()
+  expect_rounded([model.constant("s0")], [12.0])
+  expect_rounded(model.season_offsets("s0"), [0.0, 10.0])
+  path = model.forecast(3).path("s0")
+  expect_rounded(path.map(each => each.mean), [22.0, 12.0, 22.0])
+  expect_rounded(path.map(each => each.standard_error), [1.788854, 1.788854, 1.788854])
+}
+
+test "with seasons, a shock has a long-run effect, and forecasts approach no level" {
+  long_run = alternating().long_run()
+  expect_rounded([long_run.effect("s0", "s0")], [1.788854])
+  expect long_run.mean("s0") fails :no_single_level
+}
+
+test "each season takes a row, however long the cycle is" {
+  expect with_seasons(noise(1, 13), 12).fit(0) succeeds
+  cycle = each(13, 1 << 56)
+  expect with_seasons(noise(1, 13), cycle) fails :too_few_periods(Shortfall {
+    periods: 13,
+    needed: cycle + 1,
+  })
+}
+
+test "a series that only follows the seasons is refused" {
+  values = List.filled_by(30, period => [0.1, 0.7, 0.3][period % 3])
+  expect with_seasons(values, 3).fit(0) fails :redundant_series("s0")
+}
+
+test "offsets can only be read if there are seasons" {
+  expect dataset_of([noise(1, 9)]).fit(0).season_offsets("s0") fails :no_seasons
+}
