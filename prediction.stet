@@ -19,13 +19,33 @@ pub fn Model.test_prediction(self, causes: [Text], effect: Str) -> PredictionTes
 
   refuse_repeats(causes)
   from = causes.map(cause => position(@order, cause))
-  to = position(@order, effect)
-  if from.is_empty() or @lag == 0 { fail :nothing_to_test }
-
   var dropped = List<Int>()
   for cause in from {
     for delay in 1..=@lag { dropped.push(@regression.predictor(cause, delay)) }
   }
+
+  @test_dropping(dropped, causes, effect)
+}
+
+// Tests whether the trend helps predict the effect. The test's cause is "trend".
+pub fn Model.test_trend(self, effect: Str) -> PredictionTest fails Problem {
+  claim if succeeds { result.statistic.is_finite() and result.p_value.is_finite() }
+
+  @test_dropping(@known.trend_columns(), ["trend"], effect)
+}
+
+// Tests whether the seasons, taken together, help predict the effect. The test's cause is
+// "seasons".
+pub fn Model.test_seasons(self, effect: Str) -> PredictionTest fails Problem {
+  claim if succeeds { result.statistic.is_finite() and result.p_value.is_finite() }
+
+  @test_dropping(@known.season_columns(), ["seasons"], effect)
+}
+
+// Compares the effect's equation with one that leaves out these predictors.
+fn Model.test_dropping(self, dropped: [Int], causes: [Text], effect: Str) -> PredictionTest {
+  to = position(@order, effect)
+  if dropped.is_empty() { fail Problem.nothing_to_test }
 
   gain = @regression.explained_only_by(dropped, to) / F64(dropped.size)
   variance = math.sum_of(@dynamics.impacts, impact => impact[to] * impact[to])

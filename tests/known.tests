@@ -1,5 +1,5 @@
 // Studies with known terms give the answers of the plain version.
-import autoregression { Rows }
+import autoregression { PredictionTest, Rows }
 import ./plain
 import ./samples { expect_near }
 import ./studies { Study, ahead }
@@ -94,6 +94,40 @@ test "with known terms, the roots and long-run effects are the plain version's" 
     if not study.extras().is_empty() { expect long_run.mean(series) fails :no_single_level }
     for from, shock in model.order {
       expect_near(long_run.effect(shock, series), effects[to][from], tolerance: 1e-6)
+    }
+  }
+}
+
+// Expects the test of refitting without `count` of the extra terms, from the one at `first` on.
+fn expect_refit(study: Study, actual: PredictionTest, to: Int, first: Int, count: Int) {
+  extras = study.extras()
+  full = study.plain_fit(study.sample.lag)
+  kept = extras[..first] + extras[first + count..]
+  without = plain.fit(study.columns(), study.sample.lag, study.first_row(), kept)
+  degrees = full.rows - full.weights.size
+  expect actual.numerator_degrees == count and actual.denominator_degrees == degrees
+  gain = (without.squares[to][to] - full.squares[to][to]) / F64(count)
+  expect_near(actual.statistic, gain / full.covariance()[to][to])
+  expect_near(actual.p_value, plain.f_tail(actual.statistic, count, degrees))
+}
+
+test "each known term's test is that of refitting without it" (study: Study) {
+  model = study.dataset().fit(study.sample.lag)
+  count = model.order.size
+  expect model.prediction_tests().size == if model.lag == 0 { 0 } else { count * (count - 1) }
+  for to, effect in model.order {
+    var first = 0
+    if study.has_trend {
+      expect_refit(study, model.test_trend(effect), to, first, count: 1)
+      first += 1
+    } else {
+      expect model.test_trend(effect) fails :no_trend
+    }
+
+    if study.seasons is some(cycle) {
+      expect_refit(study, model.test_seasons(effect), to, first, count: cycle - 1)
+    } else {
+      expect model.test_seasons(effect) fails :no_seasons
     }
   }
 }

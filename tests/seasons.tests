@@ -1,5 +1,5 @@
 import autoregression { Cycle, Dataset, Model, Shortfall }
-import ./samples { dataset_of, expect_rounded, noise }
+import ./samples { dataset_of, expect_rounded, growing, noise }
 import ./studies { named }
 
 fn with_seasons(values: List<F64>, cycle: Cycle) -> Dataset {
@@ -41,4 +41,27 @@ test "a series that only follows the seasons is refused" {
 
 test "offsets can only be read if there are seasons" {
   expect dataset_of([noise(1, 9)]).fit(0).season_offsets("s0") fails :no_seasons
+}
+
+test "the seasons can be tested at lag 0" {
+  test = alternating().test_seasons("s0")
+  expect test.causes == ["seasons"] and test.effect == "s0"
+  expect test.numerator_degrees == 1 and test.denominator_degrees == 5
+  expect_rounded([test.statistic, test.p_value], [53.571429, 0.000746])
+}
+
+test "unrelated series that share a trend and a yearly peak pass a 10% test about 10% of the time" {
+  var alarms = 0, fooled = 0
+  for seed in 0..300 {
+    columns = [seed, seed + 500].map(own => {
+      values = growing(u64(own), 96, 0.3)
+      List.filled_by(96, at => values[at] + 0.2 * F64(at) + if at % 12 == 11 { 5.0 } else { 0.0 })
+    })
+
+    model = Dataset(named(columns), ["s0", "s1"], trend: true, seasons: 12).fit(1)
+    if model.test_prediction(["s0"], "s1").p_value < 0.1 { alarms += 1 }
+    if dataset_of(columns).fit(1).test_prediction(["s0"], "s1").p_value < 0.1 { fooled += 1 }
+  }
+
+  expect 16 <= alarms <= 44 and fooled > 150
 }
