@@ -16,6 +16,7 @@ pub type Problem =
   | no_series
   | repeated_name(Text)
   | unknown_series(Text)
+  | unknown_input(Text)
   | missing_from_order(Text)
   | not_aligned(Text)
   | not_finite(Observation)
@@ -23,6 +24,8 @@ pub type Problem =
   | too_few_periods(Shortfall)
   | lag_too_long(LagLimit)
   | redundant_series(Text)
+  | redundant_input(Text)
+  | missing_from_plan(Text)
   | nothing_to_test
   | no_trend
   | no_seasons
@@ -31,7 +34,7 @@ pub type Problem =
   | roots_not_found
   | overflow
 
-// One value of one series. Periods count from 0.
+// One value of one series or input. Periods count from 0.
 pub data Observation { series: Text, period: Int }
 
 pub data Shortfall { periods: Int, needed: Int }
@@ -44,6 +47,7 @@ Problem is Shown {
       :no_series => "there are no series"
       :repeated_name(name) => "{name} is named more than once"
       :unknown_series(name) => "there is no series named {name}"
+      :unknown_input(name) => "there is no input named {name}"
       :missing_from_order(name) => "the order leaves out {name}"
       :not_aligned(name) => "{name} doesn't have as many values as the first series"
       :not_finite(at) => "{at.series} isn't a finite number in period {at.period}"
@@ -51,6 +55,9 @@ Problem is Shown {
       :too_few_periods(short) => "{short.needed} periods are needed, and there are {short.periods}"
       :lag_too_long(limit) => "lag {limit.lag} is too long, as the data allows {limit.longest}"
       :redundant_series(name) => "{name} follows exactly from the other series or from the past"
+      :redundant_input(name) =>
+        "on the rows used, {name} follows exactly from the constant, trend, seasons or inputs"
+      :missing_from_plan(name) => "the plan leaves out {name}"
       :nothing_to_test => "a test needs at least one cause, and a lag of at least 1"
       :no_trend => "the study has no trend"
       :no_seasons => "the study has no seasons"

@@ -35,14 +35,22 @@ pub fn Dataset.new(
   order: [Text],
   trend: Bool = false,
   seasons: Cycle? = none,
+  inputs: [Input] = [],
 ) -> Dataset fails Problem {
-  spec known_count =
-    1 + (if trend { 1 } else { 0 }) + (if seasons is some(cycle) { cycle - 1 } else { 0 })
+  spec coefficients = 1
+    + (if trend { 1 } else { 0 })
+    + (if seasons is some(cycle) { cycle - 1 } else { 0 })
+    + inputs.sum(input => input.delay + 1)
 
   claim succeeds
     == (are_usable(series)
       and names_each_once(order, series)
-      and series[0].values.size >= known_count + series.size)
+      and are_usable_inputs(inputs, series)
+      and series[0].values.size >= coefficients + series.size
+      and every input in inputs {
+        series[0].values.size - input.delay >= coefficients + series.size
+      })
+
   claim if succeeds { result.order == order and are_distinct(order) }
   claim if succeeds {
     every each in series { each.values.size == result.periods }
@@ -63,12 +71,9 @@ pub fn Dataset.new(
     fail :not_aligned(odd.name)
   }
 
-  season_count: Size = seasons else 1
-  needed = count_known(trend, season_count) + series.size
-  if periods < needed { fail :too_few_periods(Shortfall { periods, needed }) }
-
+  known = Known.of(periods, series.size, trend, seasons else 1, inputs)
   names = series.map(each => each.name)
-  refuse_repeats(names)
+  refuse_repeats(names + inputs.map(input => input.name))
   refuse_repeats(order)
   listed_at = order.map(name => position(names, name))
   if names.first_where(name => not order.has(name)) is some(name) { fail :missing_from_order(name) }
@@ -80,7 +85,7 @@ pub fn Dataset.new(
     scaled.push(series[at].values.map(value => scale.scaled(value)))
   }
 
-  Dataset { order, periods, scales, scaled, known: Known.of(periods, trend, season_count) }
+  Dataset { order, periods, scales, scaled, known }
 }
 
 // The series at this place in the order is these values, scaled.
@@ -94,6 +99,17 @@ spec fn Dataset.holds(self, at: Int, values: [F64]) -> Bool {
 spec fn are_usable(series: [Series]) -> Bool {
   series.size > 0 and series[0].values.size > series.size and every each in series {
     each.values.size == series[0].values.size and is_finite_and_varied(each.values)
+  }
+}
+
+// Each input is aligned with the series, and has a name of its own.
+spec fn are_usable_inputs(inputs: [Input], series: [Series]) -> Bool {
+  every at, input in inputs {
+    is_finite_and_varied(input.values)
+      and (every each in series {
+        each.name != input.name and each.values.size == input.values.size
+      })
+      and every earlier in 0..at { inputs[earlier].name != input.name }
   }
 }
 

@@ -8,6 +8,9 @@ pub type Forecast {
   scales: List<Scale>,
   means: List<List<F64>>,
   covariances: List<List<List<F64>>>,
+
+  // An input that has no plan. If there is one, there are no numbers to read.
+  unplanned: Text? = none,
 }
 
 // The error counts the shocks that are still to come, and takes the fitted equations as exact.
@@ -15,8 +18,19 @@ pub data Estimate { mean: F64, standard_error: F64 }
 
 pub type Coverage = distributions.Coverage
 
-// Forecasts the periods that follow the data.
+// Forecasts the periods that follow the data. If the model has inputs, reading this forecast fails
+// with :missing_from_plan. The call itself can't fail, as programs without inputs rely on that.
 pub fn Model.forecast(self, periods: Size) -> Forecast {
+  if @known.inputs.first() is some(input) {
+    return Forecast {
+      order: @order,
+      scales: @scales,
+      means: [],
+      covariances: [],
+      unplanned: input.name,
+    }
+  }
+
   count = @order.size
   responses = @dynamics.responses(periods)
 
@@ -48,6 +62,7 @@ pub fn Forecast.path(self, series: Str) -> List<Estimate> fails Problem {
     every each in result { each.mean.is_finite() and each.standard_error.is_finite() }
   }
 
+  @refuse_unplanned()
   at = position(@order, series)
   List.filled_by(@means.size, period => Estimate {
     mean: finite(@scales[at].level(@means[period][at])),
@@ -59,10 +74,15 @@ pub fn Forecast.path(self, series: Str) -> List<Estimate> fails Problem {
 pub fn Forecast.covariance(self, first: Str, second: Str) -> List<F64> fails Problem {
   claim if succeeds { are_finite(result) }
 
+  @refuse_unplanned()
   a = position(@order, first)
   b = position(@order, second)
   exponent = @scales[a].exponent + @scales[b].exponent
   @covariances.map(matrix => finite(matrix[a][b].ldexp(exponent)))
+}
+
+fn Forecast.refuse_unplanned(self) {
+  if @unplanned is some(input) { fail Problem.missing_from_plan(input) }
 }
 
 // Returns the low and high ends of the range that holds the outcome with this probability, if the

@@ -1,29 +1,71 @@
-// The terms of an equation that are known in advance: the constant, the trend and the seasons.
+// The terms of an equation that are known in advance: the constant, trend, seasons and inputs.
 
 part of autoregression
 
 // The number of periods after which the seasons repeat.
 pub type Cycle = Size where it >= 2
 
-// Season 0 has no term, since the others are offsets from it.
-type KnownTerm = constant | trend | season(Int)
+// Values that are set from outside, one for each period of the series. An input enters every
+// equation with its values from the same period back to `delay` periods before it.
+pub data Input { name: Text, values: List<F64>, delay: Size = 0 }
+
+// Season 0 has no term, since the others are offsets from it. An input's term has its place in the
+// list of inputs, and how many periods back it looks.
+type KnownTerm = constant | trend | season(Int) | input(Int, Int)
 
 // `terms` are the first predictors of every equation, starting with the constant.
-type Known { terms: List<KnownTerm>, trend: Scale, season_count: Size } where season_count > 0
+type Known {
+  terms: List<KnownTerm>,
+  trend: Scale,
+  season_count: Size,
+  inputs: List<KnownInput>,
+  longest_delay: Size,
+} where season_count > 0
 
-// Returns how many terms `Known.of` would list, without listing them.
-fn count_known(trend: Bool, season_count: Size) -> Int {
-  season_count + if trend { 1 } else { 0 }
-}
+type KnownInput { name: Text, scale: Scale, scaled: List<F64> }
 
-fn Known.of(periods: Size, trend: Bool, season_count: Size) -> Known {
+// Fails unless there are enough periods to fit `series_count` series at lag 0.
+fn Known.of(
+  periods: Size,
+  series_count: Size,
+  trend: Bool,
+  season_count: Size,
+  inputs: [Input],
+) -> Known {
+  if inputs.first_where(input => input.values.size != periods) is some(odd) {
+    fail Problem.not_aligned(odd.name)
+  }
+
+  // The terms are counted before they're listed, since a cycle or a delay can be any size.
+  longest_delay = inputs.map(input => input.delay).max() else 0
+  count = (if trend { 1 } else { 0 }) + season_count + inputs.sum(input => input.delay + 1)
+  needed = longest_delay + count + series_count
+  if periods < needed { fail Problem.too_few_periods(Shortfall { periods, needed }) }
+
   var terms: List<KnownTerm> = [:constant]
   if trend { terms.push(:trend) }
   for season in 1..season_count { terms.push(:season(season)) }
+  for at, input in inputs {
+    for delay in 0..input.delay + 1 { terms.push(:input(at, delay)) }
+  }
 
   exponent = F64(periods).frexp().1 - 1
   unit = F64(1).ldexp(exponent)
-  Known { terms, trend: Scale { unit, exponent, center: F64(periods) / 2.0 / unit }, season_count }
+  Known {
+    terms,
+    trend: Scale { unit, exponent, center: F64(periods) / 2.0 / unit },
+    season_count,
+    inputs: inputs.map(input => KnownInput.of(input)),
+    longest_delay,
+  }
+}
+
+fn KnownInput.of(input: Input) -> KnownInput {
+  scale = Scale.of(Series { name: input.name, values: input.values }) catch :constant_series(name) {
+    fail Problem.redundant_input(name)
+  }
+
+  KnownInput { name: input.name, scale, scaled: input.values.map(value => scale.scaled(value)) }
 }
 
 fn Known.is_only_constant(self) -> Bool { @terms.size == 1 }
@@ -34,6 +76,7 @@ fn Known.value(self, term: KnownTerm, period: Int) -> F64 {
     :constant => 1.0
     :trend => @trend.scaled(F64(period))
     :season(season) => if period % @season_count == season { 1.0 } else { 0.0 }
+    :input(at, delay) => @inputs[at].scaled[period - delay]
   }
 }
 
@@ -41,6 +84,7 @@ fn Known.scale(self, term: KnownTerm) -> Scale {
   match term {
     :constant | :season(_) => Scale { unit: 1.0, exponent: 0, center: 0.0 }
     :trend => @trend
+    :input(at, _) => @inputs[at].scale
   }
 }
 
@@ -66,11 +110,18 @@ fn Known.season_columns(self) -> List<Int> {
   columns
 }
 
+// They're in order of delay.
+fn Known.input_columns(self, name: Str) -> List<Int> {
+  wanted = @inputs.find_where(input => input.name == name) else fail Problem.unknown_input(name)
+  @columns_where(term => term is :input(at, _) and at == wanted)
+}
+
 // A term has this scaled value in a period.
 spec fn Known.gives(self, term: KnownTerm, period: Int, value: F64) -> Bool {
   match term {
     :constant => value == 1.0
     :trend => identical(value, F64(period) / @trend.unit - @trend.center)
     :season(season) => value == if period % @season_count == season { 1.0 } else { 0.0 }
+    :input(at, delay) => identical(some(value), @inputs.get(at)?.scaled.get(period - delay))
   }
 }

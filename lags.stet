@@ -16,11 +16,14 @@ pub type LagComparison { pub readonly rows: Rows, pub readonly candidates: List<
     each.aic.is_finite() and each.bic.is_finite() and each.hannan_quinn.is_finite()
   }
 
-// Scores every lag from 0 to `max_lag`, on the periods that have `max_lag` periods before them.
+// Scores every lag from 0 to `max_lag`, on the periods that have `max_lag` periods before them,
+// and enough for every input's delay.
 pub fn Dataset.compare_lags(self, max_lag: Size) -> LagComparison fails Problem {
+  spec first = max(max_lag, @known.longest_delay)
+
   claim (fails :lag_too_long(_)) == not @has_rows_for(max_lag)
   claim if succeeds {
-    result.rows.first == max_lag and result.rows.count == @periods - max_lag
+    result.rows.first == first and result.rows.count == @periods - first
   }
 
   claim if succeeds { result.candidates.size == max_lag + 1 }
@@ -29,7 +32,7 @@ pub fn Dataset.compare_lags(self, max_lag: Size) -> LagComparison fails Problem 
   }
 
   // Nothing is scored on other periods than those, and the candidates are what was scored.
-  claim before Regression.candidate(scored, _, _) { scored.explains(self, first: max_lag) }
+  claim before Regression.candidate(scored, _, _) { scored.explains(self, first) }
   claim if succeeds {
     every lag, candidate in result.candidates {
       any Regression.candidate(_, scored_lag, _) returned scores {

@@ -31,7 +31,8 @@ pub type Model {
 pub fn Dataset.fit(self, lag: Size) -> Model fails Problem {
   claim if succeeds { result.order == @order and result.lag == lag }
   claim if succeeds {
-    result.regression.explains(self, first: lag) and result.rows == result.regression.rows
+    result.regression.explains(self, first: max(lag, @known.longest_delay))
+      and result.rows == result.regression.rows
   }
 
   claim (fails :lag_too_long(_)) == not @has_rows_for(lag)
@@ -78,6 +79,13 @@ pub fn Model.season_offsets(self, series: Str) -> List<F64> fails Problem {
   claim if succeeds { are_finite(result) }
 
   [0.0] + @known_weights(@known.season_columns(), series)
+}
+
+// Returns the weights of an input's values in the effect's equation, from the same period back.
+pub fn Model.input_coefficients(self, input: Str, effect: Str) -> List<F64> fails Problem {
+  claim if succeeds { are_finite(result) }
+
+  @known_weights(@known.input_columns(input), effect)
 }
 
 // Returns the weights of some of the known terms in a series' equation, in the user's units.

@@ -13,15 +13,20 @@ pub data PredictionTest {
   p_value: F64,
 }
 
-// Tests whether the causes, taken together, help predict the effect.
+// Tests whether the causes, taken together, help predict the effect. A cause is a series or an
+// input, with all its delays.
 pub fn Model.test_prediction(self, causes: [Text], effect: Str) -> PredictionTest fails Problem {
   claim if succeeds { result.statistic.is_finite() and result.p_value.is_finite() }
 
   refuse_repeats(causes)
-  from = causes.map(cause => position(@order, cause))
   var dropped = List<Int>()
-  for cause in from {
-    for delay in 1..=@lag { dropped.push(@regression.predictor(cause, delay)) }
+  for cause in causes {
+    if @known.inputs.any(input => input.name == cause) {
+      dropped.extend(@known.input_columns(cause))
+    } else {
+      from = position(@order, cause)
+      for delay in 1..=@lag { dropped.push(@regression.predictor(from, delay)) }
+    }
   }
 
   @test_dropping(dropped, causes, effect)

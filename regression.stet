@@ -19,28 +19,30 @@ type Regression { lag: Size, known_count: Size, series_count: Size, rows: Rows, 
 // A series as it was `delay` periods before a row's own.
 type Term { series: Int, delay: Int }
 
-// Returns the longest lag that there are enough periods for. Each step of lag uses up a row, and
-// adds a predictor for every series. There also has to be a row to spare for every series, or their
-// shocks couldn't be told apart.
+// Returns the longest lag that there are enough periods for. Each step of lag adds a predictor
+// for every series, and past the longest delay it uses up a row. There also has to be a row to
+// spare for every series, or their shocks couldn't be told apart.
 pub fn Dataset.longest_lag(self) -> Int {
-  (@periods - @known.terms.size - @order.size) / (@order.size + 1)
+  spare = @periods - @known.terms.size - @order.size
+  min(spare / (@order.size + 1), (spare - @known.longest_delay) / @order.size)
 }
 
 // There are as many rows as one equation has coefficients, and one more for each series.
 spec fn Dataset.has_rows_for(self, lag: Int) -> Bool {
-  @periods - lag >= @known.terms.size + lag * @order.size + @order.size
+  @periods - max(lag, @known.longest_delay) >= @known.terms.size + lag * @order.size + @order.size
 }
 
-// Uses every period that has `lag` periods before it.
+// Uses every period that has `lag` periods before it, and enough for every input's delay.
 fn Dataset.regress(self, lag: Size) -> Regression {
   claim if succeeds { result.lag == lag and result.series_count == @order.size }
-  claim if succeeds { result.explains(self, first: lag) }
+  claim if succeeds { result.explains(self, first: max(lag, @known.longest_delay)) }
 
   if lag > @longest_lag() {
     fail Problem.lag_too_long(LagLimit { lag, longest: @longest_lag() })
   }
 
-  rows = Rows { first: lag, count: @periods - lag }
+  first = max(lag, @known.longest_delay)
+  rows = Rows { first, count: @periods - first }
   terms = @terms(lag)
   triangle = @factor(terms, rows.first)
   @refuse_redundant(terms, triangle, rows)
@@ -136,6 +138,10 @@ fn Dataset.refuse_redundant(self, terms: [Term], triangle: Triangle, rows: Rows)
     if column >= @known.terms.size {
       fail Problem.redundant_series(@order[terms[column - @known.terms.size].series])
     }
+
+    // With a row for each coefficient, the trend and the seasons can always be told apart.
+    :input(input, _) = @known.terms[column] else panic("only inputs and series can be redundant")
+    fail Problem.redundant_input(@known.inputs[input].name)
   }
 }
 

@@ -20,6 +20,7 @@ test "with known terms, the equations are those of the plain version" (study: St
     var weights = List<F64>()
     if study.has_trend { weights.push(model.trend(effect)) }
     if study.seasons is not none { weights.extend(model.season_offsets(effect)[1..]) }
+    for input in study.inputs() { weights.extend(model.input_coefficients(input.name, effect)) }
     expect weights.size == study.extras().size
     for at, weight in expected.extra_weights(to) { expect_near(weights[at], weight) }
   }
@@ -40,6 +41,11 @@ test "with known terms, each score is that of a separate fit on the common rows"
 
 test "with known terms, the forecasts are those of the plain version" (study: Study) {
   forecast = study.dataset().fit(study.sample.lag).forecast(ahead)
+  if not study.inputs().is_empty() {
+    expect forecast.path("s0") fails :missing_from_plan("x0")
+    return
+  }
+
   expected = study.plain_fit(study.sample.lag)
   means = expected.forecast(study.columns(), ahead, study.extras())
   for period in 0..ahead {
@@ -126,8 +132,44 @@ test "each known term's test is that of refitting without it" (study: Study) {
 
     if study.seasons is some(cycle) {
       expect_refit(study, model.test_seasons(effect), to, first, count: cycle - 1)
+      first += cycle - 1
     } else {
       expect model.test_seasons(effect) fails :no_seasons
     }
+
+    names = study.inputs().map(input => input.name)
+    if not names.is_empty() {
+      expect_refit(
+        study,
+        model.test_prediction(names, effect),
+        to,
+        first,
+        count: study.extras().size - first,
+      )
+    }
+
+    for input in study.inputs() {
+      expect_refit(
+        study,
+        model.test_prediction([input.name], effect),
+        to,
+        first,
+        count: input.delay + 1,
+      )
+      first += input.delay + 1
+    }
   }
+}
+
+test "the longest lag is the last with a row for each coefficient and each series" (study: Study) {
+  dataset = study.dataset()
+  count = dataset.order.size
+  delay = study.inputs().map(input => input.delay).max() else 0
+  longest = dataset.longest_lag()
+  for lag in [longest, longest + 1] {
+    coefficients = 1 + study.extras().size + lag * count
+    expect (study.periods() - max(lag, delay) >= coefficients + count) == (lag == longest)
+  }
+
+  expect dataset.fit(longest + 1) fails :lag_too_long(_)
 }

@@ -1,16 +1,33 @@
 // Made-up studies that have known terms, and the plain version's fit of each.
-import autoregression { Cycle, Dataset, Series }
+import autoregression { Cycle, Dataset, Input, Series }
 import ./plain { Matrix }
-import ./samples { Sample }
+import ./samples { Sample, noise }
 
 // The plain version is given the known terms for this many periods after the data.
 pub const ahead = 6
 
-pub data Study { sample: Sample, has_trend: Bool, seasons: Seasons? }
+pub data Study { sample: Sample, has_trend: Bool, seasons: Seasons?, delays: [Delay?; 2] }
+
+// A study has an input for each of its `delays` that's there.
+pub type Delay = Int where 0 <= it <= 3
 
 pub type Seasons = Int where 2 <= it <= 5
 
+// Every study has enough periods for its terms.
 pub fn Study.periods(self) -> Size { 30 + @sample.extra_periods }
+
+// Each input's values go on for the periods ahead.
+pub fn Study.inputs(self) -> List<Input> {
+  delays = @delays.filter_map(delay => delay)
+  List.filled_by(delays.size, at => {
+    values = noise(@sample.seed +% u64(1 + at), @periods() + ahead)
+    Input {
+      name: "x{at}",
+      values: values.map(value => 2.0 + F64(1 + 6 * at) * value),
+      delay: delays[at],
+    }
+  })
+}
 
 // Returns the known terms other than the constant, in the user's units.
 pub fn Study.extras(self) -> Matrix {
@@ -24,6 +41,13 @@ pub fn Study.extras(self) -> Matrix {
       } else {
         0.0
       }))
+    }
+  }
+
+  // No row looks back before period 0, so what's put there doesn't matter.
+  for input in @inputs() {
+    for delay in 0..=input.delay {
+      extras.push(List.filled(delay, 0.0) + input.values[..length - delay])
     }
   }
 
@@ -52,6 +76,7 @@ pub fn Study.dataset_of(self, columns: Matrix) -> Dataset {
     order: series.map(each => each.name),
     trend: @has_trend,
     seasons: @seasons.map(cycle => Cycle(cycle)),
+    inputs: @inputs().map(input => Input { ..input, values: input.values[..@periods()] }),
   )
 }
 
@@ -60,7 +85,11 @@ pub fn named(columns: [List<F64>]) -> List<Series> {
   List.filled_by(columns.size, at => Series { name: "s{at}", values: columns[at] })
 }
 
-pub fn Study.first_row(self) -> Size { @sample.lag }
+pub fn Study.first_row(self) -> Size {
+  var first: Size = @sample.lag
+  for input in @inputs() { first = max(first, input.delay) }
+  first
+}
 
 pub fn Study.plain_fit(self, lag: Size) -> plain.Fit {
   plain.fit(@columns(), lag, @first_row(), @extras())

@@ -1,0 +1,75 @@
+import autoregression { Dataset, Input, Observation, Problem, Shortfall }
+import ./samples { noise }
+import ./studies { named }
+
+fn with_inputs(inputs: [Input], trend: Bool = false) -> Dataset {
+  Dataset(named([noise(1, 30)]), ["s0"], trend, inputs: inputs)
+}
+
+fn promo(values: [F64] = noise(2, 30), delay: Size = 0) -> Input {
+  Input { name: "promo", values, delay }
+}
+
+test "an input has to be aligned and finite" {
+  expect with_inputs([promo(noise(2, each(0, 29, 31)))]) fails :not_aligned("promo")
+  var values = noise(2, 30)
+  values[7] = each(F64.nan(), F64.infinity(), -F64.infinity())
+  expect with_inputs([promo(values)]) fails :not_finite(Observation { series: "promo", period: 7 })
+}
+
+test "an input has a name of its own, and no equation, shock or place in the order" {
+  expect with_inputs([promo(), promo(noise(3, 30))]) fails :repeated_name("promo")
+  expect with_inputs([Input { ..promo(), name: "s0" }]) fails :repeated_name("s0")
+  expect Dataset(named([noise(1, 30)]), ["s0", "promo"], inputs: [promo()]) fails :unknown_series(
+    "promo"
+  )
+  model = with_inputs([promo()]).fit(1)
+  expect model.constant("promo") fails :unknown_series("promo")
+  expect model.test_prediction(["s0"], "promo") fails :unknown_series("promo")
+  expect model.error_shares(1).path("promo", "s0") fails :unknown_series("promo")
+  expect model.input_coefficients("s0", "s0") fails :unknown_input("s0")
+}
+
+test "each period of delay takes a row and adds a coefficient" {
+  expect with_inputs([promo(delay: 13)]).longest_lag() == 1
+  delay = each(14, 1 << 56)
+  expect with_inputs([promo(delay: delay)]) fails :too_few_periods(Shortfall {
+    periods: 30,
+    needed: 2 * delay + 3,
+  })
+}
+
+test "an input is refused if the constant, the trend or its own shorter delays explain it" {
+  expect with_inputs([promo(List.filled(30, each(0.0, 0.1)))]) fails :redundant_input("promo")
+  line = List.filled_by(30, period => 1e6 + 0.1 * F64(period))
+  expect with_inputs([promo(line)]).fit(1) succeeds
+  expect with_inputs([promo(line)], trend: true).fit(1) fails :redundant_input("promo")
+  expect with_inputs([promo(line, delay: 1)]).fit(1) fails :redundant_input("promo")
+}
+
+test "of inputs that explain each other, the last that's listed is named, even far from zero" {
+  level = each(0.0, 1e9)
+  large = Input { name: "large", values: noise(3, 30).map(value => value + level) }
+  total = Input {
+    name: "total",
+    values: List.filled_by(30, at => large.values[at] + promo().values[at]),
+  }
+
+  expect with_inputs([large, promo(), total]).fit(1) fails :redundant_input("total")
+  expect with_inputs([total, large, promo()]).fit(1) fails :redundant_input("promo")
+}
+
+test "a series that follows exactly from an input is refused" {
+  expect with_inputs([promo(noise(1, 30))]).fit(0) fails :redundant_series("s0")
+}
+
+test "at lag 0, an input can be tested, and a series can't" {
+  model = with_inputs([promo(delay: 2)]).fit(0)
+  expect model.test_prediction(["promo"], "s0").numerator_degrees == 3
+  expect model.test_prediction(["s0"], "s0") fails :nothing_to_test
+}
+
+test "the refusal of an input names it" {
+  expect "{Problem.redundant_input("promo")}"
+    == "on the rows used, promo follows exactly from the constant, trend, seasons or inputs"
+}

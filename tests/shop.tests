@@ -1,0 +1,93 @@
+// The owner's cases, on a shop that has a trend, four seasons and a promotion.
+import autoregression { Dataset, Input, LagLimit, PredictionTest, Rows, Series }
+import ./samples { expect_rounded }
+
+const orders = [
+  50, 57, 60, 60, 49, 53, 65, 62, 53, 62, 55, 71, 52, 60, 62, 67, 63, 58, 64, 78, 56, 64,
+]
+
+const prices = [
+  20, 21, 23, 24, 22, 21, 22, 26, 25, 22, 24, 23, 27, 24, 25, 26, 26, 28, 25, 27, 30, 26,
+]
+
+// The input is 1 in these periods, and otherwise 0.
+fn marker(name: Str, periods: [Int], delay: Size = 0) -> Input {
+  Input { name, values: List.filled_by(22, at => if periods.has(at) { 1.0 } else { 0.0 }), delay }
+}
+
+fn shop(delay: Size = 1, others: [Input] = []) -> Dataset {
+  Dataset(
+    [
+      Series { name: "orders", values: orders.map(value => F64(value)) },
+      Series { name: "prices", values: prices.map(value => F64(value)) },
+    ],
+    order: ["orders", "prices"],
+    trend: true,
+    seasons: 4,
+    inputs: [marker("promo", [2, 6, 9, 11, 16, 19, 21], delay)] + others,
+  )
+}
+
+test "the shop's equation of orders" {
+  model = shop().fit(1)
+  expect model.rows == Rows { first: 1, count: 21 }
+  expect_rounded([model.constant("orders"), model.trend("orders")], [55.349252, 0.578238])
+  expect_rounded(model.season_offsets("orders"), [0.0, 4.373628, 5.727551, 12.447804])
+  expect_rounded(model.input_coefficients("promo", "orders"), [4.834858, -4.333270])
+  expect_rounded(model.coefficients("orders", "orders"), [0.083602])
+  expect_rounded(model.coefficients("prices", "orders"), [-0.498939])
+  expect_rounded(model.root_moduli, [0.437227, 0.437227])
+}
+
+fn expect_test(test: PredictionTest, cause: Str, statistic: F64, degrees: Int) {
+  expect test.causes == [cause] and test.effect == "orders"
+  expect_rounded([test.statistic], [statistic])
+  expect test.numerator_degrees == degrees and test.denominator_degrees == 12
+}
+
+test "what helps predict the shop's orders" {
+  model = shop().fit(1)
+  expect_test(model.test_prediction(["promo"], "orders"), "promo", 16.783076, degrees: 2)
+  expect_test(model.test_trend("orders"), "trend", 7.326825, degrees: 1)
+  expect_test(model.test_seasons("orders"), "seasons", 26.432048, degrees: 3)
+  expect_test(model.test_prediction(["prices"], "orders"), "prices", 1.684331, degrees: 1)
+  expect model.test_prediction(["prices", "promo"], "orders").numerator_degrees == 3
+  expect model.prediction_tests().map(test => test.causes[0]) == ["orders", "prices"]
+}
+
+test "a shock to the shop's prices" {
+  model = shop().fit(1)
+  path = model.responses(2).path(shock: "prices", series: "orders")
+  expect path[0].bits() == 0
+  expect_rounded([path[1], model.long_run().effect("prices", "orders")], [-0.317553, -0.336844])
+}
+
+test "the shop's lags" {
+  expect shop().longest_lag() == 4
+  expect shop().fit(4) succeeds
+  expect shop().fit(5) fails :lag_too_long(LagLimit { lag: 5, longest: 4 })
+  comparison = shop().compare_lags(2)
+  expect comparison.rows == Rows { first: 2, count: 20 }
+  expect_rounded(comparison.candidates.map(each => each.bic), [2.236046, 1.838592, 1.309892])
+}
+
+test "a delay that's longer than the lag sets the rows" {
+  dataset = shop(delay: 3)
+  expect dataset.longest_lag() == 3
+  comparison = dataset.compare_lags(1)
+  expect comparison.rows == Rows { first: 3, count: 19 }
+  expect_rounded(comparison.candidates.map(each => each.bic), [1.831155, 2.172953])
+  expect dataset.fit(1).rows == comparison.rows
+}
+
+test "an input that the seasons explain is refused" {
+  dataset = shop(others: [marker("holiday", [3, 7, 11, 15, 19])])
+  expect dataset.fit(each(0, 1)) fails :redundant_input("holiday")
+  expect dataset.compare_lags(2) fails :redundant_input("holiday")
+}
+
+test "an input that only changes before the rows is refused" {
+  others = [marker("opening", [0])]
+  expect shop(others: others).fit(1) fails :redundant_input("opening")
+  expect shop(delay: 0, others).fit(0) succeeds
+}
