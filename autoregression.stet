@@ -26,6 +26,7 @@ pub type Problem =
   | redundant_series(Text)
   | redundant_input(Text)
   | missing_from_plan(Text)
+  | wrong_plan_length(PlanLength)
   | nothing_to_test
   | no_trend
   | no_seasons
@@ -40,6 +41,8 @@ pub data Observation { series: Text, period: Int }
 pub data Shortfall { periods: Int, needed: Int }
 
 pub data LagLimit { lag: Int, longest: Int }
+
+pub data PlanLength { input: Text, values: Int, periods: Int }
 
 Problem is Shown {
   fn text(self) -> Text {
@@ -58,6 +61,7 @@ Problem is Shown {
       :redundant_input(name) =>
         "on the rows used, {name} follows exactly from the constant, trend, seasons or inputs"
       :missing_from_plan(name) => "the plan leaves out {name}"
+      :wrong_plan_length(plan) => "the plan for {plan.input} needs {plan.periods.with_noun("value", "values")}, and has {plan.values}"
       :nothing_to_test => "a test needs at least one cause, and a lag of at least 1"
       :no_trend => "the study has no trend"
       :no_seasons => "the study has no seasons"

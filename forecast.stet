@@ -18,8 +18,9 @@ pub data Estimate { mean: F64, standard_error: F64 }
 
 pub type Coverage = distributions.Coverage
 
-// Forecasts the periods that follow the data. If the model has inputs, reading this forecast fails
-// with :missing_from_plan. The call itself can't fail, as programs without inputs rely on that.
+// Forecasts the periods that follow the data. If the model has inputs, use `forecast_with`, or
+// reading the forecast fails with :missing_from_plan. This call can't fail itself, since programs
+// without inputs may use it where no failure is allowed.
 pub fn Model.forecast(self, periods: Size) -> Forecast {
   if @known.inputs.first() is some(input) {
     return Forecast {
@@ -31,6 +32,44 @@ pub fn Model.forecast(self, periods: Size) -> Forecast {
     }
   }
 
+  @forecast_from([], periods)
+}
+
+// Forecasts the periods that follow the data, given one value of each input for each of them. The
+// plan is taken as certain.
+pub fn Model.forecast_with(self, periods: Size, plan: [Series]) -> Forecast fails Problem {
+  refuse_repeats(plan.map(each => each.name))
+  for each in plan { _ = @known.input_position(each.name) }
+  @forecast_from(@known.inputs.map(input => input.planned(plan, @rows.end(), periods)), periods)
+}
+
+// Returns the input's scaled values in the plan, for the periods from `first` on.
+fn KnownInput.planned(self, plan: [Series], first: Int, periods: Size) -> List<F64> {
+  own = plan.first_where(each => each.name == @name) else fail Problem.missing_from_plan(@name)
+  if own.values.size != periods {
+    fail Problem.wrong_plan_length(PlanLength { input: @name, values: own.values.size, periods })
+  }
+
+  if own.values.find_where(value => not value.is_finite()) is some(at) {
+    fail Problem.not_finite(Observation { series: @name, period: first + at })
+  }
+
+  own.values.map(value => @scale.scaled(value))
+}
+
+// `coming` has each input's scaled values for those periods.
+fn Model.forecast_from(self, coming: [List<F64>], periods: Size) -> Forecast {
+  // `drive` would do for both, but it rounds differently, and rule 8 in NOTES.md keeps the digits.
+  means = if @known.is_only_constant() {
+    @dynamics.project(@regression.state_after(@recent), periods)
+  } else {
+    @drive(@recent, @known.rows(@rows.end(), periods, coming))
+  }
+
+  Forecast { order: @order, scales: @scales, means, covariances: @error_covariances(periods) }
+}
+
+fn Model.error_covariances(self, periods: Size) -> List<List<List<F64>>> {
   count = @order.size
   responses = @dynamics.responses(periods)
 
@@ -46,14 +85,7 @@ pub fn Model.forecast(self, periods: Size) -> Forecast {
     covariances.push(covariance)
   }
 
-  // `drive` would do for both, but it rounds differently, and rule 8 in NOTES.md keeps the digits.
-  means = if @known.is_only_constant() {
-    @dynamics.project(@regression.state_after(@recent), periods)
-  } else {
-    @drive(@recent, @known.rows(@rows.first + @rows.count, periods))
-  }
-
-  Forecast { order: @order, scales: @scales, means, covariances }
+  covariances
 }
 
 // Returns one series' forecasts, starting with the period after the data.

@@ -20,6 +20,9 @@ type Known {
   season_count: Size,
   inputs: List<KnownInput>,
   longest_delay: Size,
+
+  // The period of each input's first value.
+  start: Int = 0,
 } where season_count > 0
 
 type KnownInput { name: Text, scale: Scale, scaled: List<F64> }
@@ -76,7 +79,7 @@ fn Known.value(self, term: KnownTerm, period: Int) -> F64 {
     :constant => 1.0
     :trend => @trend.scaled(F64(period))
     :season(season) => if period % @season_count == season { 1.0 } else { 0.0 }
-    :input(at, delay) => @inputs[at].scaled[period - delay]
+    :input(at, delay) => @inputs[at].scaled[period - delay - @start]
   }
 }
 
@@ -88,9 +91,24 @@ fn Known.scale(self, term: KnownTerm) -> Scale {
   }
 }
 
-// Returns every term's value in each of `count` periods from `start` on, period by period.
-fn Known.rows(self, start: Int, count: Size) -> List<List<F64>> {
-  List.filled_by(count, at => @terms.map(term => @value(term, start + at)))
+// Keeps only the values that the periods from `first` on reach back to, so that a plan's cost
+// doesn't grow with the data.
+fn Known.since(self, first: Int) -> Known {
+  start = first - @longest_delay
+  inputs = @inputs.map(input => KnownInput { ..input, scaled: input.scaled[start - @start..] })
+  Known { ..self, inputs, start }
+}
+
+// Returns every term's value in each of `count` periods from `first` on, period by period. `coming`
+// has each input's scaled values for those periods, which follow the ones that it holds.
+fn Known.rows(self, first: Int, count: Size, coming: [List<F64>]) -> List<List<F64>> {
+  inputs = List.filled_by(@inputs.size, at => KnownInput {
+    ..@inputs[at],
+    scaled: @inputs[at].scaled + coming[at],
+  })
+
+  longer = Known { ..self, inputs }
+  List.filled_by(count, at => @terms.map(term => longer.value(term, first + at)))
 }
 
 // Returns the places of some of the terms among the predictors.
@@ -110,9 +128,14 @@ fn Known.season_columns(self) -> List<Int> {
   columns
 }
 
+// Returns the place of an input in the list.
+fn Known.input_position(self, name: Str) -> Int {
+  @inputs.find_where(input => input.name == name) else fail Problem.unknown_input(name)
+}
+
 // They're in order of delay.
 fn Known.input_columns(self, name: Str) -> List<Int> {
-  wanted = @inputs.find_where(input => input.name == name) else fail Problem.unknown_input(name)
+  wanted = @input_position(name)
   @columns_where(term => term is :input(at, _) and at == wanted)
 }
 
@@ -122,6 +145,7 @@ spec fn Known.gives(self, term: KnownTerm, period: Int, value: F64) -> Bool {
     :constant => value == 1.0
     :trend => identical(value, F64(period) / @trend.unit - @trend.center)
     :season(season) => value == if period % @season_count == season { 1.0 } else { 0.0 }
-    :input(at, delay) => identical(some(value), @inputs.get(at)?.scaled.get(period - delay))
+    :input(at, delay) =>
+      identical(some(value), @inputs.get(at)?.scaled.get(period - delay - @start))
   }
 }

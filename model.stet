@@ -50,7 +50,7 @@ pub fn Dataset.fit(self, lag: Size) -> Model fails Problem {
       regression.root_error(centers(@known, @scales, recent.size), recent, dynamics)
     ),
     scales: @scales,
-    known: @known,
+    known: @known.since(@periods),
     regression,
     dynamics,
     recent,

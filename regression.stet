@@ -12,6 +12,9 @@ const rounding = 1e-13
 // The periods whose values a regression explains. Periods count from 0.
 pub data Rows { first: Size, count: Size }
 
+// Returns the period after the last row.
+fn Rows.end(self) -> Int { @first + @count }
+
 // The columns are the known terms, every series one period back, every series two periods back, and
 // so on up to `lag`. Those are the predictors. Last comes every series in the row's own period.
 type Regression { lag: Size, known_count: Size, series_count: Size, rows: Rows, triangle: Triangle }

@@ -40,10 +40,12 @@ test "with known terms, each score is that of a separate fit on the common rows"
 }
 
 test "with known terms, the forecasts are those of the plain version" (study: Study) {
-  forecast = study.dataset().fit(study.sample.lag).forecast(ahead)
-  if not study.inputs().is_empty() {
-    expect forecast.path("s0") fails :missing_from_plan("x0")
-    return
+  model = study.dataset().fit(study.sample.lag)
+  forecast = model.forecast_with(ahead, study.plan().reversed())
+  if study.inputs().is_empty() {
+    expect model.forecast(ahead).path("s0") == forecast.path("s0")
+  } else {
+    expect model.forecast(ahead).path("s0") fails :missing_from_plan("x0")
   }
 
   expected = study.plain_fit(study.sample.lag)

@@ -1,5 +1,7 @@
 // The owner's cases, on a shop that has a trend, four seasons and a promotion.
-import autoregression { Dataset, Input, LagLimit, PredictionTest, Rows, Series }
+import autoregression {
+  Dataset, Input, LagLimit, Observation, PlanLength, PredictionTest, Rows, Series,
+}
 import ./samples { expect_rounded }
 
 const orders = [
@@ -90,4 +92,42 @@ test "an input that only changes before the rows is refused" {
   others = [marker("opening", [0])]
   expect shop(others: others).fit(1) fails :redundant_input("opening")
   expect shop(delay: 0, others).fit(0) succeeds
+}
+
+fn promo(values: [F64]) -> List<Series> { [Series { name: "promo", values }] }
+
+test "one fit of the shop serves two plans" {
+  model = shop().fit(1)
+  quiet = model.forecast_with(3, promo([0.0, 0.0, 0.0])).path("orders")
+  promoted = model.forecast_with(3, promo([0.0, 1.0, 0.0])).path("orders")
+  expect_rounded(quiet.map(each => each.mean), [61.842876, 72.809540, 61.877412])
+  expect_rounded(promoted.map(each => each.mean), [61.842876, 77.644398, 58.044462])
+  for path in [quiet, promoted] {
+    expect_rounded(path.map(each => each.standard_error), [1.989145, 2.015550, 2.049472])
+  }
+}
+
+test "a plan that's too short, too long, not finite or not given is refused, naming the input" {
+  model = shop().fit(1)
+  expect model.forecast_with(3, promo([0.0, 1.0])) fails :wrong_plan_length(PlanLength {
+    input: "promo",
+    values: 2,
+    periods: 3,
+  })
+
+  expect model.forecast_with(3, promo([0.0, 1.0, 0.0, 0.0])) fails :wrong_plan_length(PlanLength {
+    input: "promo",
+    values: 4,
+    periods: 3,
+  })
+
+  bad = each(F64.nan(), F64.infinity())
+  expect model.forecast_with(3, promo([0.0, bad, 0.0])) fails :not_finite(Observation {
+    series: "promo",
+    period: 23,
+  })
+
+  expect model.forecast_with(3, []) fails :missing_from_plan("promo")
+  expect model.forecast(3).path("orders") fails :missing_from_plan("promo")
+  expect model.forecast(3).covariance("orders", "prices") fails :missing_from_plan("promo")
 }

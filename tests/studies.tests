@@ -29,6 +29,10 @@ pub fn Study.inputs(self) -> List<Input> {
   })
 }
 
+pub fn Study.plan(self) -> List<Series> {
+  @inputs().map(input => Series { name: input.name, values: input.values[@periods()..] })
+}
+
 // Returns the known terms other than the constant, in the user's units.
 pub fn Study.extras(self) -> Matrix {
   var extras = Matrix()
