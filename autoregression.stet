@@ -2,7 +2,8 @@
 
 pub module
 
-part dataset, known, regression, lags, model, dynamics, stability, responses, forecast, prediction
+part dataset, known, regression, lags, model, dynamics
+part stability, responses, effects, forecast, prediction
 
 import math
 import sorted

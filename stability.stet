@@ -73,6 +73,7 @@ pub fn Model.is_stable(self) -> Bool {
 pub type LongRun {
   pub readonly order: List<Text>,
   effects: List<List<F64>>,
+  inputs: List<InputTotals>,
 
   // There are none if any known term changes.
   means: List<F64>?,
@@ -103,7 +104,8 @@ pub fn Model.long_run(self) -> LongRun fails Problem {
   }))
 
   means = if @known.is_only_constant() { some(@settled_means(lasting)) } else { none }
-  LongRun { order: @order, effects, means }
+  inputs = List.filled_by(@known.inputs.size, input => @input_totals(input, lasting))
+  LongRun { order: @order, effects, inputs, means }
 }
 
 // The constant acts like a shock that's repeated in every period.

@@ -1,5 +1,5 @@
 import autoregression { Dataset, Input, Observation, Problem, Shortfall }
-import ./samples { noise }
+import ./samples { expect_rounded, noise }
 import ./studies { named }
 
 fn with_inputs(inputs: [Input], trend: Bool = false) -> Dataset {
@@ -28,6 +28,8 @@ test "an input has a name of its own, and no equation, shock or place in the ord
   expect model.test_prediction(["s0"], "promo") fails :unknown_series("promo")
   expect model.error_shares(1).path("promo", "s0") fails :unknown_series("promo")
   expect model.input_coefficients("s0", "s0") fails :unknown_input("s0")
+  expect model.input_response("s0", "s0", 1) fails :unknown_input("s0")
+  expect model.long_run().input_effect("s0", "s0") fails :unknown_input("s0")
 }
 
 test "each period of delay takes a row and adds a coefficient" {
@@ -72,4 +74,23 @@ test "at lag 0, an input can be tested, and a series can't" {
 test "the refusal of an input names it" {
   expect "{Problem.redundant_input("promo")}"
     == "on the rows used, promo follows exactly from the constant, trend, seasons or inputs"
+}
+
+test "in an unstable system, an input has responses, and no long-run total" {
+  series = named([[1.0, 2.0, 7.0, 13.0, 27.0, 57.0, 113.0, 230.0]])
+  model = Dataset(series, ["s0"], inputs: [promo([0.0, 0.0, 1.0, 0.0, 0.0, 1.0, 0.0, 1.0])]).fit(1)
+  expect_rounded(model.root_moduli, [2.003915])
+  expect_rounded(model.input_response("promo", "s0", 3), [3.474373, 6.962347, 13.951949])
+  expect model.input_response("promo", "s0", 0).is_empty()
+  expect model.input_response("promo", "s0", 2000) fails :overflow
+  expect model.long_run() fails :unstable(_)
+}
+
+test "an input's effects can overflow, and leave the shocks theirs" {
+  series = named([noise(1, 30).map(value => value * 1e300)])
+  model = Dataset(series, ["s0"], inputs: [promo(noise(2, 30).map(value => value * 1e-300))]).fit(1)
+  expect model.input_coefficients("promo", "s0") fails :overflow
+  expect model.cumulative_input_response("promo", "s0", 1) fails :overflow
+  expect model.long_run().input_effect("promo", "s0") fails :overflow
+  expect model.long_run().effect("s0", "s0") succeeds
 }

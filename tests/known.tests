@@ -163,6 +163,42 @@ test "each known term's test is that of refitting without it" (study: Study) {
   }
 }
 
+test "an input's effects are those of its weights, passed through the plain version" (
+  study: Study,
+) {
+  model = study.dataset().fit(study.sample.lag)
+  expected = study.plain_fit(model.lag)
+  count = model.order.size
+  multipliers = expected.multipliers(8)
+  var first = study.extras().size - study.inputs().sum(input => input.delay + 1)
+  for input in study.inputs() {
+    // This has a row for each series, and a column for each delay.
+    weights = plain.matrix(
+      count,
+      input.delay + 1,
+      (series, delay) => expected.extra_weights(series)[first + delay],
+    )
+    first += input.delay + 1
+    for to, series in model.order {
+      moves = List.filled_by(8, period => plain.total(min(period, input.delay) + 1, delay => {
+        plain.product(multipliers[period - delay], weights)[to][delay]
+      }))
+
+      path = model.input_response(input.name, series, 8)
+      totals = model.cumulative_input_response(input.name, series, 8)
+      for period, move in moves {
+        expect_near(path[period], move)
+        expect_near(totals[period], moves[..=period].sum())
+      }
+
+      if model.is_stable() {
+        total = expected.settled(weights)[to].sum()
+        expect_near(model.long_run().input_effect(input.name, series), total, tolerance: 1e-6)
+      }
+    }
+  }
+}
+
 test "the longest lag is the last with a row for each coefficient and each series" (study: Study) {
   dataset = study.dataset()
   count = dataset.order.size

@@ -131,3 +131,13 @@ test "a plan that's too short, too long, not finite or not given is refused, nam
   expect model.forecast(3).path("orders") fails :missing_from_plan("promo")
   expect model.forecast(3).covariance("orders", "prices") fails :missing_from_plan("promo")
 }
+
+test "one more unit of the shop's promotion" {
+  model = shop().fit(1)
+  expect_rounded(model.input_response("promo", "orders", 3), [4.834858, -3.832950, -0.995068])
+  expect_rounded(model.cumulative_input_response("promo", "orders", 3), [
+    4.834858, 1.001908, 0.006841,
+  ])
+  totals = model.order.map(series => model.long_run().input_effect("promo", series))
+  expect_rounded(totals, [0.723640, -0.323796])
+}
