@@ -84,7 +84,7 @@ fn Dynamics.project(self, start: State, periods: Size) -> List<List<F64>> {
 fn Model.drive(self, recent: [F64], known_rows: [List<F64>]) -> List<List<F64>> {
   var past = copy recent, values = List<List<F64>>()
   for known in known_rows {
-    state = @regression.triangle.coordinates(known + past)
+    state = @regression.triangle.coordinates(known + past[..])
     newest = @dynamics.loadings.map(loading => math.dot(loading, state))
     past = newest + past
     past.truncate(recent.size)

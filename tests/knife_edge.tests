@@ -1,7 +1,9 @@
 // Systems on the edge of stability, in forms that make their roots hard to find. Mixing series,
 // adding a level and changing units don't move a least-squares root. They only add rounding.
+import autoregression { Dataset, Input }
 import ./plain
-import ./samples { Sample, dataset_of }
+import ./samples { Sample, dataset_of, growing, noise }
+import ./studies { Study, named }
 
 // Each series after the first differs from it only from this digit on.
 type Likeness = Int where 0 <= it <= 10
@@ -21,13 +23,14 @@ fn Disguise.apply(self, columns: [List<F64>]) -> List<List<F64>> {
 
 // Moves the first series' last value, by bisection, until the largest root has just reached 1. That
 // root may be positive, negative or complex.
-fn barely_unstable(sample: Sample, direction: F64) -> List<List<F64>> {
-  var columns = sample.columns()
+fn barely_unstable(study: Study, direction: F64) -> List<List<F64>> {
+  var columns = study.columns()
+  inputs = study.inputs()
   last = columns[0].size - 1
   var stable = columns[0][last], unstable = stable + direction * 1e9
   for _ in 0..80 {
     columns[0][last] = (stable + unstable) / 2.0
-    if dataset_of(columns).fit(sample.lag).root_moduli[0] < 1.0 {
+    if study.dataset_from(columns, inputs).fit(study.sample.lag).root_moduli[0] < 1.0 {
       stable = columns[0][last]
     } else {
       unstable = columns[0][last]
@@ -44,7 +47,8 @@ test "no disguise gets long-run effects from a system that's barely unstable" (
   is_lowered: Bool,
 ) {
   if sample.lag == 0 { return }
-  columns = barely_unstable(sample, direction: if is_lowered { -1.0 } else { 1.0 })
+  study = Study { sample, has_trend: false, seasons: none, delays: [none, none] }
+  columns = barely_unstable(study, direction: if is_lowered { -1.0 } else { 1.0 })
   expect plain.fit(columns, sample.lag, first: sample.lag).growth_rate() > 1.0 - 1e-9
 
   // The last value can end up so large that the series are too alike to fit at all.
@@ -60,4 +64,81 @@ test "no disguise withholds long-run effects from a system that's plainly stable
   rate = plain.fit(sample.columns(), sample.lag, first: sample.lag).growth_rate()
   if rate > 0.9 { return }
   expect dataset_of(disguise.apply(sample.columns())).fit(sample.lag).long_run() succeeds
+}
+
+// The trend and the seasons are added to each series, this many digits above what tells them apart.
+// Their terms take that up, so it doesn't move a root either.
+type Steepness = Int where 0 <= it <= 10
+
+fn with_pattern(
+  study: Study,
+  disguise: Disguise,
+  steepness: Steepness,
+  columns: [List<F64>],
+) -> Dataset {
+  height = F64(10).powi(steepness - disguise.likeness)
+  var changed = disguise.apply(columns)
+  for series, edit column in changed {
+    for period, edit value in column {
+      if study.has_trend {
+        value += height * F64((series + 1) * period) / F64(study.periods())
+      }
+
+      if study.seasons is some(cycle) and period % cycle == series { value += height }
+    }
+  }
+
+  study.dataset_of(changed)
+}
+
+test "with known terms, no disguise gets long-run effects from a system that's barely unstable" (
+  study: Study,
+  disguise: Disguise,
+  steepness: Steepness,
+  is_lowered: Bool,
+) {
+  lag = study.sample.lag
+  if lag == 0 { return }
+  columns = barely_unstable(study, direction: if is_lowered { -1.0 } else { 1.0 })
+  expect plain.fit(columns, lag, study.first_row(), study.extras()).growth_rate() > 1.0 - 1e-9
+
+  model = with_pattern(study, disguise, steepness, columns).fit(lag) catch :redundant_series(_) {
+    return
+  }
+
+  expect model.long_run() fails :unstable(_)
+}
+
+test "with known terms, no disguise withholds long-run effects from a system that's plainly stable" (
+  study: Study,
+  disguise: Disguise,
+  steepness: Steepness,
+) {
+  lag = study.sample.lag
+  if lag == 0 or study.plain_fit(lag).growth_rate() > 0.9 { return }
+  expect with_pattern(study, disguise, steepness, study.columns()).fit(lag).long_run() succeeds
+}
+
+// The input takes up the last value, whatever it is, and leaves only its rounding.
+test "the roots' error allows for a wild value that an input explains" {
+  inputs = [Input { name: "last", values: List.filled(39, 0.0) + [1.0] }]
+  var values = growing(u64(each(0..10)), 40, 0.9)
+  expected = Dataset(named([values]), ["s0"], inputs: inputs).fit(1)
+  values[39] = each(1e6, 1e9, 1e11)
+  model = Dataset(named([values]), ["s0"], inputs: inputs).fit(1)
+  expect model.root_moduli[0].is_near(expected.root_moduli[0], model.root_error)
+}
+
+// Mixing two inputs that have the same delay doesn't move a root.
+test "the roots' error allows for inputs that are nearly alike" {
+  (a, b) = (noise(1, 40), noise(2, 40))
+  series = named([growing(u64(each(3..13)), 40, 0.9)])
+  mixed = List.filled_by(40, at => a[at] + 1e-10 * b[at])
+  models = [b, mixed].map(values => {
+    Dataset(series, ["s0"], inputs: [Input { name: "a", values: a }, Input { name: "b", values }])
+      .fit(1)
+  })
+
+  expect models[1].root_moduli[0].is_near(models[0].root_moduli[0], models[1].root_error)
+  expect models[1].root_error < 0.01
 }

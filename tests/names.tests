@@ -2,6 +2,7 @@
 // hide a call that finds a series by anything but its name.
 import autoregression { Dataset, Model, Series }
 import ./samples { Sample, expect_near }
+import ./studies { Study, ahead }
 
 // These aren't in alphabetical order, and two of them differ only in their case.
 const names: List<Text> = ["stock", "orders", "Orders"]
@@ -73,4 +74,24 @@ test "each pair is tested once, by cause and then by effect, in the stated order
 test "a test of prediction says what it was asked" {
   test = named(listing: [0, 1, 2], order: [0, 1, 2]).fit(2).test_prediction(names, "orders")
   expect test.causes == names and test.effect == "orders"
+}
+
+fn input_answers(study: Study, model: Model, input: Str, series: Str) -> List<F64> {
+  [model.constant(series), model.test_prediction([input], series).statistic]
+    + model.input_coefficients(input, series)
+    + model.input_response(input, series, 5)
+    + model.forecast_with(ahead, study.plan()).path(series).map(each => each.mean)
+}
+
+test "no answer depends on how the inputs are listed" (study: Study) {
+  usual = study.dataset().fit(study.sample.lag)
+  relisted = study.dataset_from(study.columns(), study.inputs().reversed()).fit(study.sample.lag)
+  for input in study.inputs() {
+    for series in usual.order {
+      expected = input_answers(study, usual, input.name, series)
+      for at, answer in input_answers(study, relisted, input.name, series) {
+        expect_near(answer, expected[at])
+      }
+    }
+  }
 }

@@ -1,6 +1,7 @@
 // Whatever the data, a call gives finite numbers or says why it can't.
-import autoregression { Model, Problem }
+import autoregression { Cycle, Dataset, Input, Model, Problem, Series }
 import ./samples { Lag, SeriesCount, dataset_of, expect_near, growing }
+import ./studies { Delay, Seasons, named }
 
 // Small whole numbers make ties, exact fits and repeated roots. The rest are the edges of a float.
 type Value = whole(u8) | huge(u8) | tiny(u8) | far_from_zero(u8)
@@ -21,14 +22,14 @@ fn unless_overflow(check: fn() fails Problem) {
   check() catch e { expect e is :overflow }
 }
 
-fn expect_sound(model: Model) {
+fn expect_sound(model: Model, plan: [Series] = []) {
   expect_finite(model.root_moduli)
   for test in model.prediction_tests() { expect 0.0 <= test.p_value <= 1.0 }
   shares = model.error_shares(4)
   for to, series in model.order {
     expect_near(model.order.map(shock => shares.path(shock, series)[3]).sum(), 1.0)
     unless_overflow(() => expect_finite([model.constant(series)]))
-    unless_overflow(() => expect_finite(model.forecast(4)
+    unless_overflow(() => expect_finite(model.forecast_with(4, plan)
       .path(series)
       .flat_map(each => [each.mean, each.standard_error])))
     for from, shock in model.order {
@@ -65,6 +66,29 @@ test "odd data is fitted soundly, or refused" (
   expect_finite(dataset.compare_lags(lag).candidates
     .flat_map(each => [each.aic, each.bic, each.hannan_quinn]))
   expect_sound(model)
+}
+
+test "odd data with known terms is fitted soundly, or refused" (
+  values: [[Value; 26]; 3],
+  coming: [Value; 4],
+  lag: Lag,
+  delay: Delay,
+  has_trend: Bool,
+  seasons: Seasons?,
+) {
+  columns = values[..].map(column => column.map(value => value.float()))
+  input = Input { name: "x", values: columns[2], delay }
+  cycle = seasons.map(count => Cycle(count))
+  model = Dataset(named(columns[..2]), ["s0", "s1"], has_trend, cycle, [input]).fit(lag) catch e {
+    expect e is :constant_series(_) | :redundant_series(_) | :redundant_input("x")
+    return
+  }
+
+  expect_sound(model, plan: [Series { name: "x", values: coming[..].map(value => value.float()) }])
+  for series in model.order {
+    expect 0.0 <= model.test_prediction(["x"], series).p_value <= 1.0
+    unless_overflow(() => expect_finite(model.cumulative_input_response("x", series, 4)))
+  }
 }
 
 // A total that was stored with nine decimals differs from its parts' sum only by that rounding.

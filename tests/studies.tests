@@ -73,14 +73,17 @@ pub fn Study.columns(self) -> Matrix {
 
 pub fn Study.dataset(self) -> Dataset { @dataset_of(@columns()) }
 
-pub fn Study.dataset_of(self, columns: Matrix) -> Dataset {
+pub fn Study.dataset_of(self, columns: Matrix) -> Dataset { @dataset_from(columns, @inputs()) }
+
+// Leaves out the inputs' values for the periods ahead.
+pub fn Study.dataset_from(self, columns: Matrix, inputs: [Input]) -> Dataset {
   series = named(columns)
   Dataset(
     series,
     order: series.map(each => each.name),
     trend: @has_trend,
     seasons: @seasons.map(cycle => Cycle(cycle)),
-    inputs: @inputs().map(input => Input { ..input, values: input.values[..@periods()] }),
+    inputs: inputs.map(input => Input { ..input, values: input.values[..@periods()] }),
   )
 }
 

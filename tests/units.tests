@@ -1,7 +1,8 @@
 // A change of units changes each answer by just the factor that it should. The factors here are
 // powers of two, which lose no digits, so a model's answers are compared exactly.
-import autoregression { Criterion, Model, Problem }
+import autoregression { Criterion, Input, Model, Problem, Series }
 import ./samples { Sample, dataset_of, expect_near, growing, noise }
+import ./studies { Study, ahead }
 
 // A series is multiplied by 2 to this power. Two of them together can be far out of a float's
 // range.
@@ -81,6 +82,47 @@ test "a change of units moves every lag's score alike" (sample: Sample, exponent
   for lag, candidate in changed.candidates {
     for criterion in Criterion.all {
       expect_near(candidate.score(criterion) - shift, usual.candidates[lag].score(criterion))
+    }
+  }
+}
+
+test "every answer about the known terms follows the units" (
+  study: Study,
+  exponents: [Exponent; 3],
+  input_exponents: [Exponent; 2],
+) {
+  given = study.inputs()
+  values = rescaled(given.map(input => input.values), input_exponents.map(each => Int(each)))
+  inputs = List.filled_by(given.size, at => Input { ..given[at], values: values[at] })
+  columns = rescaled(study.columns(), exponents.map(each => Int(each)))
+  usual = study.dataset().fit(study.sample.lag)
+  changed = study.dataset_from(columns, inputs).fit(study.sample.lag)
+  plan = inputs.map(input => Series { name: input.name, values: input.values[study.periods()..] })
+  expect changed.root_moduli == usual.root_moduli and changed.root_error == usual.root_error
+  for i, series in usual.order {
+    own = exponents[i]
+    expect changed.forecast_with(ahead, plan).path(series).map(each => each.mean)
+      == usual.forecast_with(ahead, study.plan()).path(series).map(each => each.mean.ldexp(own))
+    expect_scaled(usual, changed, own, model => [model.constant(series)])
+    if study.has_trend {
+      expect_scaled(usual, changed, own, model => [model.trend(series)])
+    }
+
+    if study.seasons is not none {
+      expect_scaled(usual, changed, own, model => model.season_offsets(series))
+    }
+
+    for j, input in inputs {
+      exponent = own - input_exponents[j]
+      expect changed.test_prediction([input.name], series)
+        == usual.test_prediction([input.name], series)
+      expect_scaled(usual, changed, exponent, model => model.input_coefficients(input.name, series))
+      expect_scaled(usual, changed, exponent, model => model.input_response(input.name, series, 5))
+      if usual.is_stable() {
+        expect_scaled(usual, changed, exponent, model => [
+          model.long_run().input_effect(input.name, series),
+        ])
+      }
     }
   }
 }
