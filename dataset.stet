@@ -16,6 +16,7 @@ pub type Dataset {
   known: Known,
 }
   claim @scaled.size == @order.size and every values in @scaled { values.size == @periods }
+  claim @has_rows_for(lag: 0)
 
 // All the arithmetic is done on values between -2 and 2, so that no choice of units can make a sum
 // of squares overflow, or let one series drown out another. A user's value is
@@ -37,20 +38,13 @@ pub fn Dataset.new(
   seasons: Cycle? = none,
   inputs: [Input] = [],
 ) -> Dataset fails Problem {
-  spec coefficients = 1
-    + (if trend { 1 } else { 0 })
-    + (if seasons is some(cycle) { cycle - 1 } else { 0 })
-    + inputs.sum(input => input.delay + 1)
+  spec coefficients = term_count(trend, seasons else 1, inputs)
 
   claim succeeds
     == (are_usable(series)
       and names_each_once(order, series)
       and are_usable_inputs(inputs, series)
-      and series[0].values.size >= coefficients + series.size
-      and every input in inputs {
-        series[0].values.size - input.delay >= coefficients + series.size
-      })
-
+      and leave_rows(inputs, series[0].values.size, coefficients + series.size))
   claim if succeeds { result.order == order and are_distinct(order) }
   claim if succeeds {
     every each in series { each.values.size == result.periods }
@@ -65,6 +59,15 @@ pub fn Dataset.new(
     }
   }
 
+  // The equations have the terms that were asked for, and the rows allow for every delay.
+  claim if succeeds {
+    are_terms_of(result.known.terms, trend, seasons else 1, inputs)
+  }
+
+  claim if succeeds {
+    result.known.season_count == (seasons else 1) and result.known.holds(inputs)
+  }
+
   first = series.first() else fail :no_series
   periods = first.values.size
   if series.first_where(each => each.values.size != periods) is some(odd) {
@@ -77,6 +80,7 @@ pub fn Dataset.new(
   refuse_repeats(order)
   listed_at = order.map(name => position(names, name))
   if names.first_where(name => not order.has(name)) is some(name) { fail :missing_from_order(name) }
+  proof pigeonhole(order, name => name, names)
 
   var scales = List<Scale>(), scaled = List<List<F64>>()
   for at in listed_at {

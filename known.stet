@@ -35,6 +35,17 @@ fn Known.of(
   season_count: Size,
   inputs: [Input],
 ) -> Known {
+  require season_count > 0 and series_count > 0
+
+  claim succeeds
+    == (leave_rows(inputs, periods, term_count(trend, season_count, inputs) + series_count)
+      and every input in inputs {
+        input.values.size == periods and is_finite_and_varied(input.values)
+      })
+
+  claim if succeeds { are_terms_of(result.terms, trend, season_count, inputs) }
+  claim if succeeds { result.season_count == season_count and result.holds(inputs) }
+
   if inputs.first_where(input => input.values.size != periods) is some(odd) {
     fail Problem.not_aligned(odd.name)
   }
@@ -45,17 +56,10 @@ fn Known.of(
   needed = longest_delay + count + series_count
   if periods < needed { fail Problem.too_few_periods(Shortfall { periods, needed }) }
 
-  var terms: List<KnownTerm> = [:constant]
-  if trend { terms.push(:trend) }
-  for season in 1..season_count { terms.push(:season(season)) }
-  for at, input in inputs {
-    for delay in 0..input.delay + 1 { terms.push(:input(at, delay)) }
-  }
-
   exponent = F64(periods).frexp().1 - 1
   unit = F64(1).ldexp(exponent)
   Known {
-    terms,
+    terms: known_terms(trend, season_count, inputs),
     trend: Scale { unit, exponent, center: F64(periods) / 2.0 / unit },
     season_count,
     inputs: inputs.map(input => KnownInput.of(input)),
@@ -63,7 +67,37 @@ fn Known.of(
   }
 }
 
+fn known_terms(trend: Bool, season_count: Size, inputs: [Input]) -> List<KnownTerm> {
+  require season_count > 0
+
+  claim are_terms_of(result, trend, season_count, inputs)
+
+  var terms: List<KnownTerm> = [:constant]
+  if trend { terms.push(:trend) }
+  for season in 1..season_count {
+    invariant are_terms_of(terms, trend, season, [])
+
+    terms.push(:season(season))
+  }
+
+  for at, input in inputs {
+    invariant are_terms_of(terms, trend, season_count, inputs[..at])
+
+    delayed = List.filled_by(input.delay + 1, delay => KnownTerm.input(at, delay))
+    prove every delay in 0..input.delay + 1 {
+      delayed[delay] == :input(at, delay) and delayed.has(:input(at, delay))
+    }
+
+    terms.extend(delayed)
+  }
+
+  terms
+}
+
 fn KnownInput.of(input: Input) -> KnownInput {
+  claim if not input.values.is_empty() { succeeds == is_finite_and_varied(input.values) }
+  claim if succeeds { result.holds(input) }
+
   scale = Scale.of(Series { name: input.name, values: input.values }) catch :constant_series(name) {
     fail Problem.redundant_input(name)
   }
@@ -148,4 +182,38 @@ spec fn Known.gives(self, term: KnownTerm, period: Int, value: F64) -> Bool {
     :input(at, delay) =>
       identical(some(value), @inputs.get(at)?.scaled.get(period - delay - @start))
   }
+}
+
+// The terms include the constant, any trend, each season after 0, and each input at each delay, and
+// there are no more than those.
+spec fn are_terms_of(terms: [KnownTerm], trend: Bool, season_count: Int, inputs: [Input]) -> Bool {
+  terms.size == term_count(trend, season_count, inputs)
+    and terms.has(:constant)
+    and (if trend { terms.has(:trend) })
+    and (every season in 1..season_count { terms.has(:season(season)) })
+    and every at, input in inputs {
+      every delay in 0..input.delay + 1 { terms.has(:input(at, delay)) }
+    }
+}
+
+spec fn term_count(trend: Bool, season_count: Int, inputs: [Input]) -> Int {
+  1 + (if trend { 1 } else { 0 }) + (season_count - 1) + inputs.sum(input => input.delay + 1)
+}
+
+// From every input's delay on, there are this many periods.
+spec fn leave_rows(inputs: [Input], periods: Int, rows: Int) -> Bool {
+  periods >= rows and every input in inputs { periods - input.delay >= rows }
+}
+
+// Each name stands for that input's values, scaled, and `longest_delay` is the longest of theirs.
+spec fn Known.holds(self, inputs: [Input]) -> Bool {
+  @start == 0
+    and @inputs.size == inputs.size
+    and (@longest_delay == 0 or any input in inputs { input.delay == @longest_delay })
+    and every at, input in inputs { input.delay <= @longest_delay and @inputs[at].holds(input) }
+}
+
+spec fn KnownInput.holds(self, input: Input) -> Bool {
+  @name == input.name
+    and identical(@scaled, input.values.map(value => value / @scale.unit - @scale.center))
 }

@@ -1,5 +1,5 @@
 // Rules that span several calls, in a caller's terms. This file is only here for its proofs.
-import ./autoregression { Dataset, Series }
+import ./autoregression { Cycle, Dataset, Input, Series }
 
 pub type PathKind = responses | cumulative_responses | error_shares
 
@@ -14,12 +14,15 @@ pub fn immediate_effect(
   earlier: Int,
   later: Int,
   kind: PathKind,
+  trend: Bool = false,
+  seasons: Cycle? = none,
+  inputs: [Input] = [],
 ) -> F64 {
   require 0 <= earlier < later < order.size, periods > 0
 
   claim if succeeds { result == 0.0 }
 
-  model = Dataset(series, order).fit(lag)
+  model = Dataset(series, order, trend, seasons, inputs).fit(lag)
   paths = match kind {
     :responses => model.responses(periods)
     :cumulative_responses => model.cumulative_responses(periods)
@@ -38,6 +41,9 @@ pub fn shares_of_error(
   periods: Size,
   explained: Int,
   period: Int,
+  trend: Bool = false,
+  seasons: Cycle? = none,
+  inputs: [Input] = [],
 ) -> List<F64> {
   require 0 <= explained < order.size, 0 <= period < periods
 
@@ -47,7 +53,7 @@ pub fn shares_of_error(
 
   claim if succeeds { (result.sum() - 1.0).abs() <= F64(order.size) * 1e-15 }
 
-  shares = Dataset(series, order).fit(lag).error_shares(periods)
+  shares = Dataset(series, order, trend, seasons, inputs).fit(lag).error_shares(periods)
   found = order.map(shock => shares.path(shock, series: order[explained])[period])
   prove identical(found, shares.across_shocks(explained, period))
   found

@@ -13,3 +13,10 @@ test "each series has shares to read" {
   order: List<Text> = ["orders", "prices"]
   expect shares_of_error(listed(), order, 2, 3, each(0, 1), 2).all(share => share > 0.0)
 }
+
+test "a study with a trend, seasons and an input has them to read too" {
+  order: List<Text> = ["orders", "prices"]
+  inputs = [Input { name: "promo", values: noise(3, 30), delay: 3 }]
+  expect immediate_effect(listed(), order, 2, 3, 0, 1, each(PathKind.all), true, 4, inputs) == 0.0
+  expect shares_of_error(listed(), order, 2, 3, 1, 2, true, 4, inputs).all(share => share > 0.0)
+}
