@@ -4,6 +4,7 @@ pub module
 
 part dataset, known, regression, lags, model, dynamics
 part stability, responses, effects, forecast, prediction
+part proofs/plans
 
 import math
 import sorted

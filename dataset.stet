@@ -16,7 +16,7 @@ pub type Dataset {
   known: Known,
 }
   claim @scaled.size == @order.size and every values in @scaled { values.size == @periods }
-  claim @has_rows_for(lag: 0)
+  claim @has_rows_for(lag: 0) and @known.ends_at(@periods)
 
 // All the arithmetic is done on values between -2 and 2, so that no choice of units can make a sum
 // of squares overflow, or let one series drown out another. A user's value is

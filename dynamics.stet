@@ -82,16 +82,39 @@ fn Dynamics.project(self, start: State, periods: Size) -> List<List<F64>> {
 // known terms contribute to what the past does, but where a trend nearly explains a series, those
 // two are huge, and their rounding doesn't cancel.
 fn Model.drive(self, recent: [F64], known_rows: [List<F64>]) -> List<List<F64>> {
+  claim result.size == known_rows.size
+  claim every period, newest in result {
+    identical(newest, @fitted(known_rows[period], past_after(recent, result[..period])))
+  }
+
   var past = copy recent, values = List<List<F64>>()
-  for known in known_rows {
-    state = @regression.triangle.coordinates(known + past[..])
-    newest = @dynamics.loadings.map(loading => math.dot(loading, state))
+  for period, known in known_rows {
+    invariant values.size == period and identical(past, past_after(recent, values))
+    invariant every done, newest in values {
+      identical(newest, @fitted(known_rows[done], past_after(recent, values[..done])))
+    }
+
+    newest = @fitted(known, past)
     past = newest + past
     past.truncate(recent.size)
     values.push(newest)
   }
 
   values
+}
+
+// Returns every series' fitted value for one row of predictors.
+fn Model.fitted(self, known: [F64], past: [F64]) -> List<F64> {
+  state = @regression.triangle.coordinates(known + past)
+  @dynamics.loadings.map(loading => math.dot(loading, state))
+}
+
+// Returns what `recent` becomes once these periods' values have come in.
+spec fn past_after(recent: [F64], values: [List<F64>]) -> [F64] {
+  claim result.size == recent.size
+
+  newest = values.last() else return recent
+  (newest + past_after(recent, values[..values.size - 1]))[..recent.size]
 }
 
 // Returns how far each shock moves each series, by shock, then period, then series.

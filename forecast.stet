@@ -38,13 +38,65 @@ pub fn Model.forecast(self, periods: Size) -> Forecast {
 // Forecasts the periods that follow the data, given one value of each input for each of them. The
 // plan is taken as certain.
 pub fn Model.forecast_with(self, periods: Size, plan: [Series]) -> Forecast fails Problem {
-  refuse_repeats(plan.map(each => each.name))
-  for each in plan { _ = @known.input_position(each.name) }
-  @forecast_from(@known.inputs.map(input => input.planned(plan, @rows.end(), periods)), periods)
+  claim succeeds == is_plan_for(plan, @known.inputs, periods)
+
+  @forecast_from(@known.planned(plan, @rows.end(), periods), periods)
 }
 
-// Returns the input's scaled values in the plan, for the periods from `first` on.
+// Returns each input's scaled values in the plan, for the periods from `first` on.
+fn Known.planned(self, plan: [Series], first: Int, periods: Size) -> List<List<F64>> {
+  claim succeeds == is_plan_for(plan, @inputs, periods)
+  claim if succeeds {
+    result.size == @inputs.size
+      and every at, input in @inputs { input.takes(result[at], plan, periods) }
+  }
+
+  refuse_repeats(plan.map(each => each.name))
+  for at, each in plan {
+    invariant every seen in plan[..at] {
+      any input in @inputs { input.name == seen.name }
+    }
+
+    _ = @input_position(each.name)
+  }
+
+  var coming = List<List<F64>>()
+  for at, input in @inputs {
+    invariant coming.size == at
+      and every done in 0..at { @inputs[done].takes(coming[done], plan, periods) }
+
+    coming.push(input.planned(plan, first, periods))
+  }
+
+  coming
+}
+
+// `scaled` is what the plan gives this input, which is a finite value for each period.
+spec fn KnownInput.takes(self, scaled: [F64], plan: [Series], periods: Int) -> Bool {
+  any each in plan {
+    each.name == @name
+      and each.values.size == periods
+      and are_finite(each.values)
+      and identical(scaled, each.values.map(value => value / @scale.unit - @scale.center))
+  }
+}
+
+// The plan names each input once and nothing else, with a finite value for each period.
+spec fn is_plan_for(plan: [Series], inputs: [KnownInput], periods: Int) -> Bool {
+  (every input in inputs {
+    any each in plan { each.name == input.name }
+  })
+    and every at, each in plan {
+      each.values.size == periods
+        and are_finite(each.values)
+        and (any input in inputs { input.name == each.name })
+        and every earlier in 0..at { plan[earlier].name != each.name }
+    }
+}
+
 fn KnownInput.planned(self, plan: [Series], first: Int, periods: Size) -> List<F64> {
+  claim if succeeds { @takes(result, plan, periods) }
+
   own = plan.first_where(each => each.name == @name) else fail Problem.missing_from_plan(@name)
   if own.values.size != periods {
     fail Problem.wrong_plan_length(PlanLength { input: @name, values: own.values.size, periods })
@@ -94,12 +146,31 @@ pub fn Forecast.path(self, series: Str) -> List<Estimate> fails Problem {
     every each in result { each.mean.is_finite() and each.standard_error.is_finite() }
   }
 
+  claim if succeeds {
+    result.size == @means.size and every period, each in result {
+      identical(some(each.mean), @mean_of(series, period))
+        and identical(some(each.standard_error), @error_of(series, period))
+    }
+  }
+
   @refuse_unplanned()
   at = position(@order, series)
   List.filled_by(@means.size, period => Estimate {
     mean: finite(@scales[at].level(@means[period][at])),
     standard_error: finite(@covariances[period][at][at].sqrt() * @scales[at].unit),
   })
+}
+
+spec fn Forecast.mean_of(self, series: Str, period: Int) -> F64? {
+  at = try @order.find_where(name => name == series)
+  scale = try @scales.get(at)
+  ((try @means.get(period)?.get(at)) + scale.center) * scale.unit
+}
+
+spec fn Forecast.error_of(self, series: Str, period: Int) -> F64? {
+  at = try @order.find_where(name => name == series)
+  scale = try @scales.get(at)
+  (try @covariances.get(period)?.get(at)?.get(at)).sqrt() * scale.unit
 }
 
 // Returns the covariance of two series' forecast errors in each period.

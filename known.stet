@@ -11,7 +11,7 @@ pub data Input { name: Text, values: List<F64>, delay: Size = 0 }
 
 // Season 0 has no term, since the others are offsets from it. An input's term has its place in the
 // list of inputs, and how many periods back it looks.
-type KnownTerm = constant | trend | season(Int) | input(Int, Int)
+type KnownTerm = constant | trend | season(Int) | input(Int, Size)
 
 // `terms` are the first predictors of every equation, starting with the constant.
 type Known {
@@ -136,6 +136,8 @@ fn Known.since(self, first: Int) -> Known {
 // Returns every term's value in each of `count` periods from `first` on, period by period. `coming`
 // has each input's scaled values for those periods, which follow the ones that it holds.
 fn Known.rows(self, first: Int, count: Size, coming: [List<F64>]) -> List<List<F64>> {
+  claim result.size == count
+
   inputs = List.filled_by(@inputs.size, at => KnownInput {
     ..@inputs[at],
     scaled: @inputs[at].scaled + coming[at],
@@ -203,6 +205,11 @@ spec fn term_count(trend: Bool, season_count: Int, inputs: [Input]) -> Int {
 // From every input's delay on, there are this many periods.
 spec fn leave_rows(inputs: [Input], periods: Int, rows: Int) -> Bool {
   periods >= rows and every input in inputs { periods - input.delay >= rows }
+}
+
+// The inputs' values run up to this period.
+spec fn Known.ends_at(self, period: Int) -> Bool {
+  every input in @inputs { @start + input.scaled.size == period }
 }
 
 // Each name stands for that input's values, scaled, and `longest_delay` is the longest of theirs.

@@ -25,6 +25,7 @@ pub type Model {
   claim every modulus in @root_moduli { modulus.is_finite() and modulus <= @root_moduli[0] }
   claim @root_moduli.size == @order.size * @lag  // No root is left out.
   claim @root_error.is_finite()
+  claim @known.ends_at(@rows.first + @rows.count)
 
 // Regresses each series on the known terms and the last `lag` values of all the series, by least
 // squares.
