@@ -58,3 +58,18 @@ pub fn shares_of_error(
   prove identical(found, shares.across_shocks(explained, period))
   found
 }
+
+// From the user's study to the level that they read: one with a trend, seasons or inputs has none.
+pub fn long_run_level(
+  series: [Series],
+  order: [Text],
+  lag: Size,
+  name: Str,
+  trend: Bool = false,
+  seasons: Cycle? = none,
+  inputs: [Input] = [],
+) -> F64 {
+  claim if succeeds { not trend and seasons is none and inputs.is_empty() }
+
+  Dataset(series, order, trend, seasons, inputs).fit(lag).long_run().mean(name)
+}

@@ -20,3 +20,14 @@ test "a study with a trend, seasons and an input has them to read too" {
   expect immediate_effect(listed(), order, 2, 3, 0, 1, each(PathKind.all), true, 4, inputs) == 0.0
   expect shares_of_error(listed(), order, 2, 3, 1, 2, true, 4, inputs).all(share => share > 0.0)
 }
+
+test "a study without a trend has a level to read" {
+  expect long_run_level(listed(), ["orders", "prices"], 1, "orders") succeeds
+  expect long_run_level(
+    listed(),
+    ["orders", "prices"],
+    1,
+    "orders",
+    trend: true,
+  ) fails :no_single_level
+}
