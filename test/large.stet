@@ -1,6 +1,6 @@
 // Runs every call on a long dataset and on a wide one, and checks the answers against the system
 // that made them.
-import autoregression { Dataset, Series }
+import autoregression { Cycle, Dataset, Input, Series }
 import random
 
 data Wrong { what: Text }
@@ -46,6 +46,47 @@ fn study(count: Size, periods: Size, lag: Size) {
   Console.print("{count} series of {periods} periods at lag {lag}: {Clock.monotonic() - start}")
 }
 
+// The first series also has a trend, a peak in the last season, and a promotion that's worth 2.
+// They pass through the ring as shocks do, so one promotion adds up to 10 over all the series.
+fn study_with_known_terms(count: Size, periods: Size, lag: Size, seasons: Cycle) {
+  var rng = random.new(2), series = ring(count, periods), pushed = List.filled(count, 0.0)
+  promo = Input { name: "promo", values: List.filled_by(periods, _ => F64(rng.below(2))), delay: 3 }
+  for now in 0..periods {
+    pushed = List.filled_by(count, at => 0.5 * pushed[at] + 0.3 * pushed[(at + 1) % count])
+    peak = if now % seasons == seasons - 1 { 9.0 } else { 0.0 }
+    pushed[0] += 0.01 * F64(now) + peak + 2.0 * promo.values[now]
+    for at, edit each in series { each.values[now] += pushed[at] }
+  }
+
+  start = Clock.monotonic()
+  order = series.map(each => each.name)
+  dataset = Dataset(series, order, trend: true, seasons, inputs: [promo])
+  check(dataset.compare_lags(lag).best() == 1, "the lag, with known terms")
+  short = dataset.fit(1)
+  check(short.trend("s0").is_near(0.01, 0.001), "the trend")
+  check(short.season_offsets("s0")[seasons - 1].is_near(9.0, 1.0), "the peak")
+
+  model = dataset.fit(lag)
+  check(model.prediction_tests().count(test => test.p_value < 1e-9) == count, "the pairs")
+  tests = [model.test_trend("s0"), model.test_seasons("s0"), model.test_prediction(["promo"], "s0")]
+  check(tests.all(test => test.p_value < 1e-3), "which known terms help predict")
+  long_run = model.long_run()
+  total = order.map(name => long_run.input_effect("promo", name)).sum()
+  check(total.is_near(10.0, 2.5), "the promotion's long-run total")
+  traced = model.cumulative_input_response("promo", "s0", 300)[299]
+  check(long_run.input_effect("promo", "s0").is_near(traced, 1e-9), "its running total")
+  means = [0.0, 1.0].map(planned => {
+    model.forecast_with(100, [Series { name: "promo", values: List.filled(100, planned) }])
+      .path("s0")[0].mean
+  })
+
+  check((means[1] - means[0]).is_near(2.0, 0.1), "the plans")
+  elapsed = Clock.monotonic() - start
+  Console.print(
+    "{count} series of {periods} periods at lag {lag}, with {seasons} seasons: {elapsed}"
+  )
+}
+
 // Rounding builds up over many rows, and mustn't be mistaken for a shock.
 fn refuse_a_total(periods: Size) {
   parts = ring(2, periods)
@@ -55,8 +96,21 @@ fn refuse_a_total(periods: Size) {
   fail Wrong { what: "the total" }
 }
 
+// Nor for an input that the seasons don't explain.
+fn refuse_a_holiday(periods: Size) {
+  values = List.filled_by(periods, at => if at % 12 == 11 { 0.3 } else { 0.1 })
+  dataset = Dataset(ring(1, periods), ["s0"], trend: true, seasons: 12, inputs: [
+    Input { name: "holiday", values },
+  ])
+  _ = dataset.fit(1) catch :redundant_input(_) { return }
+  fail Wrong { what: "the holiday" }
+}
+
 fn main() {
   study(count: 5, periods: 1_000_000, lag: 8)
   study(count: 40, periods: 10_000, lag: 12)
+  study_with_known_terms(count: 5, periods: 1_000_000, lag: 8, seasons: 12)
+  study_with_known_terms(count: 5, periods: 20_000, lag: 8, seasons: 365)
   refuse_a_total(periods: 1_000_000)
+  refuse_a_holiday(periods: 1_000_000)
 }
