@@ -16,7 +16,7 @@
 Rules 1 to 6 hold with a trend, seasons and inputs too.
 
 ## Other rules
-- A system is stable if no root is larger than 0.99999999 or within `root_error` of 1, so that rounding doesn't pass off a root of 1. That error is far under 1e-8 for ordinary data. It's about 1e-4 for series that agree to nine digits, and 1e-6 for one that's a billion standard deviations from zero. A system that's in doubt counts as unstable.
+- A system is stable if no root is larger than 0.99999999 or within `root_error` of 1, so that rounding doesn't pass off a root of 1. That error is far under 1e-8 for ordinary data. It's about 1e-4 for series that agree to nine digits or that a trend, seasons or inputs explain that closely, and 1e-6 for one that's a billion standard deviations from zero. A system that's in doubt counts as unstable.
 - Lag 0 is a candidate, and a tie goes to the shorter lag. A model of lag 0 is stable. Its list of prediction tests is empty, and asking it to test only series fails.
 - A fit starts at its lag or the longest delay of an input, whichever is greater, which can give it more rows than the comparison used. A comparison does likewise with its longest lag, and every candidate has the trend, seasons and inputs.
 - A fit needs as many rows as one equation's coefficients plus the number of series. If even lag 0 has too few, `Dataset` refuses the data.
@@ -28,7 +28,7 @@ Rules 1 to 6 hold with a trend, seasons and inputs too.
 - The fitted roots alone decide whether a wandering series gets long-run effects.
 - With a trend, seasons or inputs, the long-run level is refused. If the system is unstable too, that's the reason given.
 - Missing values aren't filled in or skipped, and a constant series is refused.
-- A series is refused as redundant if the others, the past, the trend, seasons and inputs explain it to about 13 digits of the values involved. A first or last value that's about 1e13 times the series' other changes counts too. The one that's named is the first that the terms before it explain.
+- A series is refused as redundant if the others, the past, the trend, seasons and inputs explain it to about 13 digits of the values involved. A first or last value that's about 1e13 times the series' other changes counts too. The one that's named is the first that the terms before it explain, and the message only speaks of the other series and the past.
 - An input is refused in the same way if, at any of its delays, the constant, trend, seasons, earlier-listed inputs and its own shorter delays explain it on the rows used. One that never changes at all is refused by `Dataset`.
 - A plan may list its inputs in any order, each once. Its periods are numbered on from the data's, so after 22 periods its first value is in period 22.
 - `forecast` can't fail, so if the model has inputs, it's reading that forecast that's refused for want of a plan. That holds even for no periods.

@@ -1,5 +1,5 @@
 # autoregression
-Fits vector autoregressions to series that move each other, such as orders, stock and prices. It chooses the lag, tests which series help predict which, and checks that the fitted system settles down. It returns joint forecasts, the response to a shock in each series, and each shock's share of forecast error.
+Fits vector autoregressions to series that move each other, such as orders, stock and prices. It chooses the lag, tests which series help predict which, and checks that the fitted system settles down. It returns joint forecasts, the response to a shock in each series, and each shock's share of forecast error. A study can allow for a trend, seasons and known inputs.
 
 Add it to your program with `stet add DIR local/autoregression`, where DIR is this folder.
 
@@ -36,43 +36,72 @@ fn main() {
 
 demo/main.stet is a longer program, which prints a full report on a made-up shop.
 
+## A trend, seasons and inputs
+Series that share a trend or a yearly pattern seem to predict each other, unless the study allows for it. An input is set from outside, like a promotion, and has no equation, shock, share or place in the order. All of these enter every equation, in the same fit as the past values.
+
+```stet
+dataset = Dataset(
+  [Series { name: "orders", values: orders }, Series { name: "prices", values: prices }],
+  order: ["orders", "prices"],
+  trend: true,
+  seasons: 12,
+  inputs: [Input { name: "promo", values: promo, delay: 1 }],
+)
+
+model = dataset.fit(1)
+does_it_help = model.test_prediction(["promo"], "orders").p_value < 0.05
+
+// What if there's a promotion two months from now?
+plan = [Series { name: "promo", values: [0.0, 1.0, 0.0] }]
+outlook = model.forecast_with(3, plan).path("orders")
+in_all = model.long_run().input_effect("promo", "orders")
+```
+
+The trend is the period's number, from 0 at the first value, which is in season 0. An input enters with its values from the same period back to its `delay`, which is 0 unless you give one. A fit starts at its lag or the longest delay, whichever is greater.
+
 ## The calls
 | Call | What it gives |
 |-|-|
-| `Dataset(series, order)` | Checked series, oldest value first. `order` names each once. Within a period, a shock only moves its own series and those after it. |
+| `Dataset(series, order, trend, seasons, inputs)` | Checked series, oldest value first. `order` names each once. Within a period, a shock only moves its own series and those after it. The last three are optional. |
 | `dataset.compare_lags(max_lag)` | AIC, BIC and Hannan-Quinn scores for each lag from 0 up. `.best()` chooses by BIC, or by the criterion that you pass. |
-| `dataset.fit(lag)` | A model, fitted by least squares with a constant. `longest_lag()` is the most that the data allows. |
+| `dataset.fit(lag)` | A model, fitted by least squares with a constant and any trend, seasons and inputs. `longest_lag()` is the most that the data allows. |
 | `model.constant(series)`, `model.coefficients(cause, effect)` | The fitted equations. |
+| `model.trend(series)`, `model.season_offsets(series)`, `model.input_coefficients(input, effect)` | Their other weights. The offsets start with season 0's, which is 0, and an input's weights with the same period's. |
 | `model.is_stable()`, `model.root_moduli`, `model.root_error` | Whether the system settles down, the sizes of its roots, and an estimate of how far rounding could have moved one that's near 1. |
-| `model.prediction_tests()` | A Granger F test for each pair. `test_prediction(causes, effect)` tests several causes together. |
-| `model.forecast(periods)` | `.path(series)` has means, standard errors and intervals. `.covariance(a, b)` says how two series' errors move together. |
+| `model.prediction_tests()` | A Granger F test for each pair of series. `test_prediction(causes, effect)` tests series or inputs, alone or together. |
+| `model.test_trend(effect)`, `model.test_seasons(effect)` | The same test, of the trend or of all the seasons. |
+| `model.forecast(periods)` | `.path(series)` has means, standard errors and intervals. `.covariance(a, b)` says how two series' errors move together. If the model has inputs, both fail with `:missing_from_plan`. |
+| `model.forecast_with(periods, plan)` | The same, from a plan that has one value of each input for each period. The plan is taken as certain. |
 | `model.responses(periods)` | `.path(shock, series)` follows a shock of one standard deviation, starting in its own period. `cumulative_responses` has the running totals. |
+| `model.input_response(input, series, periods)` | What one more unit of an input in a single period does, starting in that period. `cumulative_input_response` has the running totals. |
 | `model.error_shares(periods)` | `.path(shock, series)` is that shock's share of the series' forecast error variance, starting one period ahead. |
-| `model.long_run()` | `.effect(shock, series)` is the total response, and `.mean(series)` is where forecasts end up. It fails with `:unstable` if the system doesn't settle down, or rounding leaves that in doubt. |
+| `model.long_run()` | `.effect(shock, series)` and `.input_effect(input, series)` are the total responses. `.mean(series)` is where forecasts end up, and with a trend, seasons or inputs it fails with `:no_single_level`. `long_run` fails with `:unstable` if the system doesn't settle down, or rounding leaves that in doubt. |
 
-A call that can't answer fails with a `Problem`, such as a missing value, a lag that's too long, or a series that follows exactly from the others. A negative lag or number of periods, or an interval's coverage that isn't strictly between 0 and 1, is outside its parameter's type, and panics.
+A call that can't answer fails with a `Problem`, such as a missing value, a lag that's too long, a series or an input that follows exactly from the others, or a plan that doesn't fit. Give a `match` on it an `else` arm, as it can gain cases. A negative lag, delay or number of periods, a cycle of fewer than 2 seasons, or an interval's coverage that isn't strictly between 0 and 1, is outside its parameter's type, and panics.
 
 ## Reading the results
 - Keep `max_lag` well under `longest_lag()`. With few rows to spare, every criterion favors the longest lag.
-- Series that trend or wander often fit with a root just under 1, which counts as stable. Their p-values and long-run effects aren't reliable, so fit their changes instead.
+- Series that wander, or have a trend that the study leaves out, often fit with a root just under 1, which counts as stable. Their p-values and long-run effects aren't reliable, so allow for the trend, or fit their changes instead.
 - Forecast errors take the fitted equations as exact, so intervals from a short history are too narrow. Responses and shares have no error bands.
 
-A study that makes every call takes about a second for 5 series of a million periods at lag 8, and about three for 40 series of 10,000 periods at lag 12. Finding the roots grows with the cube of series × lag, and `prediction_tests` with that times the number of series, so it can be the slowest call from about 100 series on.
+A study that makes every call takes about a second for 5 series of a million periods at lag 8, and about three for 40 series of 10,000 periods at lag 12. Finding the roots grows with the cube of series × lag, and `prediction_tests` with that times the number of series, so it can be the slowest call from about 100 series on. Each season and each delay of an input is one more predictor, and a fit grows with the square of those. A study of 5 series of 20,000 periods with 365 seasons takes under two seconds.
 
 ## What's proved
 A call may refuse to answer. Except where a line says when it does, these are about the calls that answer, and that good data gets an answer is only tested.
-- **Common rows.** Every lag from 0 to `max_lag` is scored from a regression that was given one row for each period from `max_lag` on, and no other. Each row holds that period's values and those of the `max_lag` periods before it. The arithmetic from those rows to a score is only tested, against separate fits.
+- **Common rows.** Every lag from 0 to `max_lag` is scored from a regression that was given one row for each period from `max_lag` or the longest delay on, whichever is greater, and no other. Each row holds that period's values, those of the `max_lag` periods before it, and the constant, trend, seasons and inputs. The arithmetic from those rows to a score is only tested, against separate fits.
 - **The best lag.** No candidate scores lower than the one that `best` picks, and no shorter lag ties with it. That each criterion reads its own score, and that the default is BIC, are only tested.
-- **Immediate effects.** A shock's first number is exactly zero for every series that's named earlier in the order, in `responses`, `cumulative_responses` and `error_shares`. The proof runs from the order that you pass to the number that you read.
-- **Stability.** A model has series × lag roots. `is_stable()` is true exactly when no root that was found is larger than 0.99999999 or within `root_error` of 1. `long_run` fails with `:unstable` exactly when it's false, and the failure holds the largest of those roots. Finding the roots, and that `root_error` covers their rounding, are only tested. It's an estimate, which roots that nearly coincide could exceed.
+- **Immediate effects.** A shock's first number is exactly zero for every series that's named earlier in the order, in `responses`, `cumulative_responses` and `error_shares`. The proof runs from the order that you pass to the number that you read, with or without a trend, seasons and inputs.
+- **Stability.** A model has series × lag roots. `is_stable()` is true exactly when no root that was found is larger than 0.99999999 or within `root_error` of 1. `long_run` fails with `:unstable` exactly when it's false, and the failure holds the largest of those roots. An input's long-run total can only be read from its result. Finding the roots, and that `root_error` covers their rounding, are only tested. It's an estimate, which roots that nearly coincide could exceed.
 - **Error shares.** In every period, the shocks' shares of a series' error are each between 0 and 1, and add up to 1, give or take 1e-15 for each series. This also runs to the numbers that you read. That each shock gets the right share is only tested.
-- **Your series.** However you list them, each place in the order holds the values of the series with that name, all divided by one number and shifted by another. `fit` is given one row of them for each period from its lag on. Choosing those two numbers, and undoing them in the answers, are only tested.
-- **Refusals.** `Dataset` succeeds exactly when there's at least one series, they have different names, the same number of periods and more periods than there are series, each is finite and not constant, and the order names each of them once and nothing else. `fit` and `compare_lags` fail with `:lag_too_long` exactly when there are fewer than (series + 1) × (lag + 1) periods. The reason that `Dataset` gives, and which series count as redundant, are only tested.
+- **Your series.** However you list them, each place in the order holds the values of the series with that name, all divided by one number and shifted by another. `fit` is given one row of them for each period from its lag or the longest delay on. Choosing those two numbers, and undoing them in the answers, are only tested.
+- **Trend, seasons and inputs.** The rows have a column for the constant, any trend, each season after 0 and each input at each of its delays, and no more besides the series. Each holds the value for the row's own period, with the trend and inputs scaled as a series is. A study that has any of them never gets a long-run level. That each weight and test is read from the right columns, and that forecasts carry them on rightly, are only tested.
+- **Plans.** If two plans agree before some period, their forecasts before it are exactly equal, and so are all their standard errors. That's for the paths that can be read, since one that overflows anywhere fails as a whole. `forecast_with` succeeds exactly when the plan names each input once and nothing else, with one finite value for each period. The reason that it gives, and the refusal of a forecast that has no plan, are only tested.
+- **Refusals.** `Dataset` succeeds exactly when there's at least one series, the series and inputs have different names and the same number of periods, each is finite and not constant, the order names each series once and nothing else, and there are enough rows for lag 0. Enough is one equation's coefficients plus the number of series. `fit` and `compare_lags` fail with `:lag_too_long` exactly when there aren't enough for their lag. The reason that `Dataset` gives, and which series and inputs count as redundant, are only tested.
 
 ## What's checked as it runs
-No call returns a NaN or an infinity. Results are checked on every call, and one that's too large fails with `:overflow`. What's proved is that no score, root, root error, constant, coefficient, test, forecast, interval, response, share or long-run result gets past those checks. Indexes are checked as the code runs too, and it isn't proved that a call never panics.
+No call returns a NaN or an infinity. Results are checked on every call, and one that's too large fails with `:overflow`. What's proved is that no score, root, root error, constant, coefficient, trend, offset, test, forecast, interval, response, share or long-run result gets past those checks. Indexes are checked as the code runs too, and it isn't proved that a call never panics.
 
 ## What's only tested
-That the numbers are those of the least-squares fit is only tested. Equations, scores, the largest root, the product of the roots, F statistics, p-values, forecasts, responses, shares and long-run results are compared with a plain textbook version on generated systems. Eigenvalues and probabilities are compared with values from mpmath.
+That the numbers are those of the least-squares fit is only tested. Equations, scores, the largest root, the product of the roots, F statistics, p-values, forecasts, responses, shares and long-run results are compared with a plain textbook version on generated systems, with and without a trend, seasons and inputs, and so are the inputs' effects. Eigenvalues and probabilities are compared with values from mpmath.
 
-Other tests follow the answers through changes of units, names, listing and order. They also cover both sides of the limits on stable roots and redundant series, systems on the edge of stability, overflows, series that are nearly alike, wild values, odd data, and how often intervals and F tests are right.
+Other tests follow the answers through changes of units, names, listing and order. They also cover both sides of the limits on stable roots and redundant series, systems on the edge of stability, overflows, series that are nearly alike, wild values, odd data, and how often intervals and F tests are right. That a program without a trend, seasons or inputs gets the answers that it did before is tested to the last digit, on one study.
