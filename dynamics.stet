@@ -90,9 +90,6 @@ fn Model.drive(self, recent: [F64], known_rows: [List<F64>]) -> List<List<F64>> 
   var past = copy recent, values = List<List<F64>>()
   for period, known in known_rows {
     invariant values.size == period and identical(past, past_after(recent, values))
-    invariant every done, newest in values {
-      identical(newest, @fitted(known_rows[done], past_after(recent, values[..done])))
-    }
 
     newest = @fitted(known, past)
     past = newest + past

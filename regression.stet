@@ -61,6 +61,7 @@ fn Dataset.factor(self, terms: [Term], first: Size) -> Triangle {
   var triangle = Triangle(@known.terms.size + terms.size)
   var start = first
   while start < @periods {
+    // The triangle has taken in every row before `start`, and no other.
     invariant first <= start <= @periods and @fills(triangle.absorbed, terms, first, start)
 
     end = min(start + block_rows, @periods)

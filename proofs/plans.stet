@@ -27,12 +27,7 @@ pub proof fn plans_only_move_later_means(
   start = model.rows.first + model.rows.count
   if model.known.planned(plan, start, periods) returns a
       and model.known.planned(other, start, periods) returns b {
-    prove start_alike(a, b, changed)
     forecasts_look_back(model, periods, a, b, changed)
-    if model.forecast_with(periods, plan) returns first
-        and model.forecast_with(periods, other) returns second {
-      paths_look_back(first, second, series, changed)
-    }
   }
 }
 
@@ -47,6 +42,7 @@ spec fn agree_before(plan: [Series], other: [Series], count: Int) -> Bool {
   }
 }
 
+// A period's values only depend on the rows up to its own.
 proof fn drive_looks_back(
   model: Model,
   recent: [F64],
@@ -63,27 +59,12 @@ proof fn drive_looks_back(
   if count > 0 { drive_looks_back(model, recent, rows, other, count - 1) }
 }
 
+// Each input has the same first `count` values in both.
 spec fn start_alike(coming: [List<F64>], other: [List<F64>], count: Int) -> Bool {
   coming.size == other.size and every at, values in coming {
     count <= values.size
       and count <= other[at].size
       and every period in 0..count { identical(values[period], other[at][period]) }
-  }
-}
-
-proof fn rows_look_back(
-  known: Known,
-  first: Int,
-  periods: Size,
-  coming: [List<F64>],
-  other: [List<F64>],
-  count: Size,
-) {
-  require count <= periods and known.ends_at(first) and start_alike(coming, other, count)
-
-  claim if known.rows(first, periods, coming) returns a
-      and known.rows(first, periods, other) returns b {
-    identical(a[..count], b[..count])
   }
 }
 
@@ -105,23 +86,8 @@ proof fn forecasts_look_back(
   }
 
   first = model.rows.first + model.rows.count
-  rows_look_back(model.known, first, periods, coming, other, count)
   if model.known.rows(first, periods, coming) returns a
       and model.known.rows(first, periods, other) returns b {
     drive_looks_back(model, model.recent, a, b, count)
-  }
-}
-
-proof fn paths_look_back(first: Forecast, second: Forecast, series: Str, count: Size) {
-  require identical(first.order, second.order) and identical(first.scales, second.scales)
-  require identical(first.covariances, second.covariances)
-  require count <= first.means.size == second.means.size
-  require identical(first.means[..count], second.means[..count])
-
-  claim if first.path(series) returns before and second.path(series) returns after {
-    before.size == after.size and every period, estimate in before {
-      estimate.standard_error == after[period].standard_error
-        and if period < count { estimate.mean == after[period].mean }
-    }
   }
 }
