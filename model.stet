@@ -36,6 +36,12 @@ pub fn Dataset.fit(self, lag: Size) -> Model fails Problem {
       and result.rows == result.regression.rows
   }
 
+  // A plan is checked against the model's inputs, so those have to be the dataset's.
+  claim if succeeds {
+    result.known.inputs.size == @known.inputs.size
+      and every at, input in @known.inputs { result.known.inputs[at].name == input.name }
+  }
+
   claim (fails :lag_too_long(_)) == not @has_rows_for(lag)
 
   regression = @regress(lag)
