@@ -3,7 +3,7 @@
 pub module
 
 part dataset, known, regression, lags, model, dynamics
-part stability, responses, effects, forecast, prediction
+part stability, responses, sized, effects, forecast, prediction
 part proofs/plans
 
 import math
@@ -33,6 +33,8 @@ pub type Problem =
   | no_trend
   | no_seasons
   | no_single_level
+  | amount_not_finite
+  | measured_by_earlier(Measure)
   | unstable(F64)  // It holds the modulus of the largest root.
   | roots_not_found
   | overflow
@@ -45,6 +47,8 @@ pub data Shortfall { periods: Int, needed: Int }
 pub data LagLimit { lag: Int, longest: Int }
 
 pub data PlanLength { input: Text, values: Int, periods: Int }
+
+pub data Measure { shock: Text, measured_by: Text }
 
 Problem is Shown {
   fn text(self) -> Text {
@@ -68,6 +72,8 @@ Problem is Shown {
       :no_trend => "the study has no trend"
       :no_seasons => "the study has no seasons"
       :no_single_level => "with a trend, seasons or inputs, forecasts approach no single level"
+      :amount_not_finite => "the shock's amount isn't a finite number"
+      :measured_by_earlier(asked) => "a shock to {asked.shock} can't move {asked.measured_by} at once, as that's earlier in the order"
       :unstable(modulus) if modulus < 1.0 =>
         "the system may not settle down, as a root of size {modulus} is within rounding of 1"
       :unstable(modulus) => "the system doesn't settle down, as it has a root of size {modulus}"

@@ -1,6 +1,6 @@
 // The owner's cases, on a shop that has a trend, four seasons and a promotion.
 import autoregression {
-  Dataset, Input, LagLimit, Observation, PlanLength, PredictionTest, Rows, Series,
+  Dataset, Input, LagLimit, Measure, Observation, PlanLength, PredictionTest, Rows, Series,
 }
 import ./samples { expect_rounded }
 
@@ -140,4 +140,28 @@ test "one more unit of the shop's promotion" {
   ])
   totals = model.order.map(series => model.long_run().input_effect("promo", series))
   expect_rounded(totals, [0.723640, -0.323796])
+}
+
+test "the sizes of the shop's sized shocks" {
+  model = shop().fit(1)
+  expect_rounded([model.sized_shock("prices", 2.0).size], [3.142399])
+  expect_rounded([model.sized_shock("orders", -10.0).size], [-5.027286])
+  expect_rounded([model.sized_shock("orders", 1.0, measured_by: "prices").size], [5.183371])
+  expect model.sized_shock("orders", each(0.0, -0.0)).size.bits() == 0
+}
+
+test "a sized shock is refused if a name isn't a series, or the amount isn't finite" {
+  model = shop().fit(1)
+  expect model.sized_shock("promo", 1.0) fails :unknown_series("promo")
+  expect model.sized_shock("orders", 1.0, measured_by: "promo") fails :unknown_series("promo")
+  expect model.sized_shock("stock", 1.0) fails :unknown_series("stock")
+  amount = each(F64.nan(), F64.infinity(), -F64.infinity())
+  expect model.sized_shock("orders", amount) fails :amount_not_finite
+}
+
+test "a shock to the shop's prices can't be measured by its orders, which come first" {
+  asked = Measure { shock: "prices", measured_by: "orders" }
+  expect shop().fit(1).sized_shock("prices", each(1.0, 0.0), "orders") fails :measured_by_earlier(
+    asked
+  )
 }
