@@ -35,6 +35,7 @@ pub type Problem =
   | no_single_level
   | amount_not_finite
   | measured_by_earlier(Measure)
+  | no_immediate_effect(Measure)
   | unstable(F64)  // It holds the modulus of the largest root.
   | roots_not_found
   | overflow
@@ -74,6 +75,8 @@ Problem is Shown {
       :no_single_level => "with a trend, seasons or inputs, forecasts approach no single level"
       :amount_not_finite => "the shock's amount isn't a finite number"
       :measured_by_earlier(asked) => "a shock to {asked.shock} can't move {asked.measured_by} at once, as that's earlier in the order"
+      :no_immediate_effect(asked) =>
+        "a shock to {asked.shock} doesn't move {asked.measured_by} at once, beyond rounding"
       :unstable(modulus) if modulus < 1.0 =>
         "the system may not settle down, as a root of size {modulus} is within rounding of 1"
       :unstable(modulus) => "the system doesn't settle down, as it has a root of size {modulus}"

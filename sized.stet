@@ -37,10 +37,39 @@ pub fn Model.sized_shock(self, shock: Str, amount: F64, measured_by: Str? = none
   from = position(@order, shock)
   by = position(@order, measured_by else shock)
   if not amount.is_finite() { fail :amount_not_finite }
-  if by < from {
-    fail :measured_by_earlier(Measure { shock, measured_by: @order[by] })
-  }
 
-  sizing = Sizing.of(amount, @dynamics.impacts[from][by], @scales[by])
+  asked = Measure { shock, measured_by: @order[by] }
+  if by < from { fail :measured_by_earlier(asked) }
+
+  // The fit has already refused any series whose own shock could be rounding.
+  impact = @dynamics.impacts[from][by]
+  if by > from and impact.abs() <= @impact_error(from, by) { fail :no_immediate_effect(asked) }
+
+  sizing = Sizing.of(amount, impact, @scales[by])
   SizedShock { size: finite(sizing.times(1.0, exponent: 0)) }
+}
+
+// Estimates how far rounding could have moved a shock's immediate effect on a later series. An
+// effect of 0 seldom comes out as 0, and dividing by what's left would give a size and a sign that
+// come from rounding alone.
+//
+// The effect is the length of that series' surprise along the shock's direction. Rounding changes
+// the surprise, and also turns the direction.
+fn Model.impact_error(self, shock: Int, series: Int) -> F64 {
+  triangle = @regression.triangle
+  (own, moved) = (@regression.outcome(shock), @regression.outcome(series))
+  errors = @regression.column_errors(centers(@known, @scales, @recent.size + series + 1))
+  of_surprise = errors[moved - 1] + mixed_error(triangle.regress(moved, own), errors)
+  of_direction = mixed_error(triangle.solve(List.filled(own, 0.0) + [1.0]), errors)
+  (of_surprise + of_direction * length_of(triangle.columns[moved][own..]))
+    / F64(@regression.degrees_of_freedom()).sqrt()
+}
+
+// Returns the rounding in a weighted sum of the first few columns. The constant has none.
+fn mixed_error(weights: [F64], errors: [F64]) -> F64 {
+  math.sum_of_pairs(
+    weights[1..],
+    errors[..weights.size - 1],
+    (weight, error) => weight.abs() * error,
+  )
 }

@@ -18,13 +18,17 @@ const level_rounding = 1e-15
 // what the latest state adds, which is large if the data ends with an outlier. Roots that nearly
 // coincide move further than the entries do, and only the slack in `rounding` covers that.
 fn Regression.root_error(self, subtracted: [F64], recent: [F64], dynamics: Dynamics) -> F64 {
-  errors = List.filled_by(subtracted.size, at => {
+  errors = @column_errors(subtracted)
+  if @known_count > 1 { return @driven_root_error(errors, dynamics) }
+  greatest(magnifications(@triangle, errors)) * (1.0 + length_of(@state_after(recent)))
+}
+
+// Returns the rounding in each of the first few columns after the constant, given their centers.
+fn Regression.column_errors(self, subtracted: [F64]) -> List<F64> {
+  List.filled_by(subtracted.size, at => {
     level = subtracted[at].abs() * F64(@rows.count).sqrt()
     rounding * length_of(@triangle.columns[at + 1]) + level_rounding * level
   })
-
-  if @known_count > 1 { return @driven_root_error(errors, dynamics) }
-  greatest(magnifications(@triangle, errors)) * (1.0 + length_of(@state_after(recent)))
 }
 
 // Known terms that change can make the transition large in any period, and not just the last, as
