@@ -121,7 +121,10 @@ fn Dynamics.responses(self, periods: Size) -> List<List<List<F64>>> {
     every shock, path in result { path.size > 0 and identical(path[0], @impacts[shock]) }
   }
 
-  List.filled_by(@impacts.size, shock => {
-    if periods == 0 { [] } else { [@impacts[shock]] + @project(@shocked[shock], periods - 1) }
-  })
+  List.filled_by(@impacts.size, shock => @response(shock, periods))
+}
+
+// Returns how far one shock moves each series, by period and then by series.
+fn Dynamics.response(self, shock: Int, periods: Size) -> List<List<F64>> {
+  if periods == 0 { [] } else { [@impacts[shock]] + @project(@shocked[shock], periods - 1) }
 }

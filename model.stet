@@ -16,7 +16,9 @@ pub type Model {
   scales: List<Scale>,
   known: Known,
   regression: Regression,
-  dynamics: Dynamics,
+
+  // Its sized shocks share this, so that each is small.
+  dynamics: Frozen<Dynamics>,
 
   // The predictors of the first period after the data, but for the known terms.
   recent: List<F64>,
@@ -59,7 +61,7 @@ pub fn Dataset.fit(self, lag: Size) -> Model fails Problem {
     scales: @scales,
     known: @known.since(@periods),
     regression,
-    dynamics,
+    dynamics: Frozen.of(dynamics),
     recent,
   }
 }

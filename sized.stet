@@ -4,8 +4,16 @@ part of autoregression
 
 // A shock that moves its measuring series by a stated amount in its own period.
 pub type SizedShock {
+  pub readonly order: List<Text>,
+
   // In standard deviations, with its sign.
   pub readonly size: F64,
+
+  // The place of the shocked series.
+  from: Int,
+  sizing: Sizing,
+  scales: List<Scale>,
+  dynamics: Frozen<Dynamics>,
 }
   claim @size.is_finite()
 
@@ -46,7 +54,8 @@ pub fn Model.sized_shock(self, shock: Str, amount: F64, measured_by: Str? = none
   if by > from and impact.abs() <= @impact_error(from, by) { fail :no_immediate_effect(asked) }
 
   sizing = Sizing.of(amount, impact, @scales[by])
-  SizedShock { size: finite(sizing.times(1.0, exponent: 0)) }
+  size = finite(sizing.times(1.0, exponent: 0))
+  SizedShock { order: @order, size, from, sizing, scales: @scales, dynamics: @dynamics }
 }
 
 // Estimates how far rounding could have moved a shock's immediate effect on a later series. An
@@ -72,4 +81,37 @@ fn mixed_error(weights: [F64], errors: [F64]) -> F64 {
     errors[..weights.size - 1],
     (weight, error) => weight.abs() * error,
   )
+}
+
+// A number for each series and period. Only a path that's read is refused for an overflow.
+pub type SizedPaths { pub readonly order: List<Text>, paths: List<List<F64>> }
+
+// Returns the numbers for one series, period by period.
+pub fn SizedPaths.path(self, series: Str) -> List<F64> fails Problem {
+  claim if succeeds { are_finite(result) }
+
+  @paths[position(@order, series)].map(value => finite(value))
+}
+
+// Returns how far the shock moves each series, in that series' units. A path starts with the period
+// of the shock itself.
+pub fn SizedShock.responses(self, periods: Size) -> SizedPaths {
+  moves = @dynamics.response(@from, periods)
+  paths = List.filled_by(@order.size, series => moves.map(each => @in_units(each[series], series)))
+  SizedPaths { order: @order, paths }
+}
+
+// Returns the running totals of the responses.
+pub fn SizedShock.cumulative_responses(self, periods: Size) -> SizedPaths {
+  var totals = @responses(periods)
+  for edit path in totals.paths {
+    for period in 1..path.size { path[period] += path[period - 1] }
+  }
+
+  totals
+}
+
+// Turns a scaled move from a shock of one standard deviation into this shock's move.
+fn SizedShock.in_units(self, scaled: F64, series: Int) -> F64 {
+  @sizing.times(scaled, @scales[series].exponent)
 }

@@ -17,11 +17,11 @@ fn marker(name: Str, periods: [Int], delay: Size = 0) -> Input {
   Input { name, values: List.filled_by(22, at => if periods.has(at) { 1.0 } else { 0.0 }), delay }
 }
 
-fn shop(delay: Size = 1, others: [Input] = []) -> Dataset {
+fn shop(delay: Size = 1, others: [Input] = [], price_factor: Int = 1) -> Dataset {
   Dataset(
     [
       Series { name: "orders", values: orders.map(value => F64(value)) },
-      Series { name: "prices", values: prices.map(value => F64(value)) },
+      Series { name: "prices", values: prices.map(value => F64(value * price_factor)) },
     ],
     order: ["orders", "prices"],
     trend: true,
@@ -164,4 +164,60 @@ test "a shock to the shop's prices can't be measured by its orders, which come f
   expect shop().fit(1).sized_shock("prices", each(1.0, 0.0), "orders") fails :measured_by_earlier(
     asked
   )
+}
+
+test "prices jump by 2" {
+  model = shop().fit(1)
+  shock = model.sized_shock("prices", 2.0)
+  responses = shock.responses(3)
+  expect responses.path("prices")[0] == 2.0
+  expect_rounded(responses.path("prices"), [2.0, 0.329672, -0.300432])
+  expect_rounded(responses.path("orders"), [0.0, -0.997879, -0.247911])
+  expect_rounded(shock.cumulative_responses(3).path("orders"), [0.0, -0.997879, -1.245789])
+  expect_rounded(model.responses(1).path("prices", "prices"), [0.636456])
+}
+
+test "orders fall by 10" {
+  shock = shop().fit(1).sized_shock("orders", -10.0)
+  responses = shock.responses(3)
+  expect responses.path("orders")[0] == -10.0
+  expect_rounded(responses.path("orders"), [-10.0, -0.352106, 1.824200])
+  expect_rounded(responses.path("prices"), [-0.969887, -3.715155, -0.737574])
+}
+
+test "a rush of orders lifts prices by 1" {
+  shock = shop().fit(1).sized_shock("orders", 1.0, measured_by: "prices")
+  (responses, totals) = (shock.responses(3), shock.cumulative_responses(3))
+  expect responses.path("prices")[0] == 1.0 and totals.path("prices")[0] == 1.0
+  expect_rounded(responses.path("prices"), [1.0, 3.830502, 0.760474])
+  expect_rounded(totals.path("prices"), [1.0, 4.830502, 5.590976])
+  expect_rounded(responses.path("orders"), [10.310476, 0.363038, -1.880837])
+}
+
+test "the rush is the same with prices in cents" {
+  shock = shop(price_factor: 100).fit(1).sized_shock("orders", 100.0, measured_by: "prices")
+  expect shock.responses(1).path("prices") == [100.0]
+  expect_rounded([shock.size], [5.183371])
+  expect_rounded(shock.responses(3).path("orders"), [10.310476, 0.363038, -1.880837])
+}
+
+test "a shock of 0 moves nothing" {
+  shock = shop().fit(1).sized_shock("orders", each(0.0, -0.0))
+  for series in shock.order {
+    moves = shock.responses(5).path(series) + shock.cumulative_responses(5).path(series)
+    expect moves.size == 10 and moves.all(move => move.bits() == 0)
+  }
+}
+
+test "a sized shock has no numbers for 0 periods, and still has its size" {
+  shock = shop().fit(1).sized_shock("prices", 2.0)
+  series = each("orders", "prices")
+  expect shock.responses(0).path(series).is_empty()
+  expect shock.cumulative_responses(0).path(series).is_empty()
+  expect_rounded([shock.size], [3.142399])
+}
+
+test "only a series has a path after a sized shock" {
+  shock = shop().fit(1).sized_shock("prices", 2.0)
+  expect shock.responses(each(0, 3)).path("promo") fails :unknown_series("promo")
 }
