@@ -14,6 +14,9 @@ pub type SizedShock {
   sizing: Sizing,
   scales: List<Scale>,
   dynamics: Frozen<Dynamics>,
+
+  // The modulus of the largest root, unless the system settles down.
+  unstable_root: F64?,
 }
   claim @size.is_finite()
 
@@ -54,8 +57,15 @@ pub fn Model.sized_shock(self, shock: Str, amount: F64, measured_by: Str? = none
   if by > from and impact.abs() <= @impact_error(from, by) { fail :no_immediate_effect(asked) }
 
   sizing = Sizing.of(amount, impact, @scales[by])
-  size = finite(sizing.times(1.0, exponent: 0))
-  SizedShock { order: @order, size, from, sizing, scales: @scales, dynamics: @dynamics }
+  SizedShock {
+    order: @order,
+    size: finite(sizing.times(1.0, exponent: 0)),
+    from,
+    sizing,
+    scales: @scales,
+    dynamics: @dynamics,
+    unstable_root: if @is_stable() { none } else { some(@root_moduli[0]) },
+  }
 }
 
 // Estimates how far rounding could have moved a shock's immediate effect on a later series. An
@@ -109,6 +119,28 @@ pub fn SizedShock.cumulative_responses(self, periods: Size) -> SizedPaths {
   }
 
   totals
+}
+
+// Where a sized shock leaves a stable system. Only `SizedShock.long_run` makes one.
+pub type SizedLongRun { pub readonly order: List<Text>, effects: List<F64> }
+
+// Fails with :unstable unless the system settles down.
+pub fn SizedShock.long_run(self) -> SizedLongRun fails Problem {
+  if @unstable_root is some(modulus) { fail :unstable(modulus) }
+
+  lasting = @dynamics.lasting_loadings()
+  effects = List.filled_by(@order.size, series => {
+    @in_units(@dynamics.total_response(@from, series, lasting), series)
+  })
+
+  SizedLongRun { order: @order, effects }
+}
+
+// Returns the total of a series' responses to the shock, over all time.
+pub fn SizedLongRun.effect(self, series: Str) -> F64 fails Problem {
+  claim if succeeds { result.is_finite() }
+
+  finite(@effects[position(@order, series)])
 }
 
 // Turns a scaled move from a shock of one standard deviation into this shock's move.

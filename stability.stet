@@ -103,13 +103,17 @@ pub fn Model.long_run(self) -> LongRun fails Problem {
   count = @order.size
   lasting = @dynamics.lasting_loadings()
   effects = List.filled_by(count, shock => List.filled_by(count, series => {
-    later = math.dot(@dynamics.shocked[shock][@dynamics.known_count..], lasting[series])
-    finite((@dynamics.impacts[shock][series] + later) * @scales[series].unit)
+    finite(@dynamics.total_response(shock, series, lasting) * @scales[series].unit)
   }))
 
   means = if @known.is_only_constant() { some(@settled_means(lasting)) } else { none }
   inputs = List.filled_by(@known.inputs.size, input => @input_totals(input, lasting))
   LongRun { order: @order, effects, inputs, means }
+}
+
+// Returns the total of a series' responses to a shock over all time, in scaled units.
+fn Dynamics.total_response(self, shock: Int, series: Int, lasting: [List<F64>]) -> F64 {
+  @impacts[shock][series] + math.dot(@shocked[shock][@known_count..], lasting[series])
 }
 
 // The constant acts like a shock that's repeated in every period.

@@ -34,3 +34,13 @@ test "an interval is refused if either end overflows" {
   expect estimate.interval(0.5) succeeds
   expect estimate.interval(0.95) fails :overflow
 }
+
+test "a sized shock's totals overflow by its own size, and not by a standard deviation's" {
+  small = slow_and_huge().sized_shock("s0", 1.0)
+  expect small.cumulative_responses(100).path("s0") succeeds
+  expect small.long_run().effect("s0").is_near(1000.0, 1e-6)
+  large = slow_and_huge().sized_shock("s0", 1e307)
+  expect large.responses(100).path("s0") succeeds
+  expect large.cumulative_responses(100).path("s0") fails :overflow
+  expect large.long_run().effect("s0") fails :overflow
+}

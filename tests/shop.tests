@@ -174,6 +174,7 @@ test "prices jump by 2" {
   expect_rounded(responses.path("prices"), [2.0, 0.329672, -0.300432])
   expect_rounded(responses.path("orders"), [0.0, -0.997879, -0.247911])
   expect_rounded(shock.cumulative_responses(3).path("orders"), [0.0, -0.997879, -1.245789])
+  expect_rounded(shock.order.map(series => shock.long_run().effect(series)), [-1.058499, 1.944137])
   expect_rounded(model.responses(1).path("prices", "prices"), [0.636456])
 }
 
@@ -183,6 +184,7 @@ test "orders fall by 10" {
   expect responses.path("orders")[0] == -10.0
   expect_rounded(responses.path("orders"), [-10.0, -0.352106, 1.824200])
   expect_rounded(responses.path("prices"), [-0.969887, -3.715155, -0.737574])
+  expect_rounded([shock.long_run().effect("prices")], [-4.714062])
 }
 
 test "a rush of orders lifts prices by 1" {
@@ -192,6 +194,7 @@ test "a rush of orders lifts prices by 1" {
   expect_rounded(responses.path("prices"), [1.0, 3.830502, 0.760474])
   expect_rounded(totals.path("prices"), [1.0, 4.830502, 5.590976])
   expect_rounded(responses.path("orders"), [10.310476, 0.363038, -1.880837])
+  expect_rounded([shock.long_run().effect("orders")], [8.604800])
 }
 
 test "the rush is the same with prices in cents" {
@@ -199,6 +202,7 @@ test "the rush is the same with prices in cents" {
   expect shock.responses(1).path("prices") == [100.0]
   expect_rounded([shock.size], [5.183371])
   expect_rounded(shock.responses(3).path("orders"), [10.310476, 0.363038, -1.880837])
+  expect_rounded([shock.long_run().effect("orders")], [8.604800])
 }
 
 test "a shock of 0 moves nothing" {
@@ -206,6 +210,7 @@ test "a shock of 0 moves nothing" {
   for series in shock.order {
     moves = shock.responses(5).path(series) + shock.cumulative_responses(5).path(series)
     expect moves.size == 10 and moves.all(move => move.bits() == 0)
+    expect shock.long_run().effect(series).bits() == 0
   }
 }
 
@@ -217,7 +222,8 @@ test "a sized shock has no numbers for 0 periods, and still has its size" {
   expect_rounded([shock.size], [3.142399])
 }
 
-test "only a series has a path after a sized shock" {
+test "only a series has a path or an effect after a sized shock" {
   shock = shop().fit(1).sized_shock("prices", 2.0)
   expect shock.responses(each(0, 3)).path("promo") fails :unknown_series("promo")
+  expect shock.long_run().effect("promo") fails :unknown_series("promo")
 }

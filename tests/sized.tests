@@ -15,6 +15,8 @@ test "at lag 0, it takes a fall in sales to lift the stock" {
   expect_rounded([shock.size], [-1.264911])
   expect_rounded(shock.responses(2).path("sales"), [-2.0, 0.0])
   expect shock.responses(2).path("stock") == [4.2, 0.0]
+  expect_rounded([shock.long_run().effect("sales")], [-2.0])
+  expect shock.long_run().effect("stock") == 4.2
 }
 
 test "a size that's too large for a float is refused" {
@@ -66,9 +68,11 @@ test "a size that's too small for a float still moves the series" {
 
 test "a series whose moves overflow doesn't cost the others theirs" {
   model = dataset_of([noise(1, 50), noise(2, 50).map(value => value * 1e300)]).fit(1)
-  responses = model.sized_shock("s0", 1e20).responses(3)
-  expect responses.path("s1") fails :overflow
-  expect responses.path("s0")[0] == 1e20
+  shock = model.sized_shock("s0", 1e20)
+  expect shock.responses(3).path("s1") fails :overflow
+  expect shock.responses(3).path("s0")[0] == 1e20
+  expect shock.long_run().effect("s1") fails :overflow
+  expect shock.long_run().effect("s0") succeeds
 }
 
 test "an unstable system's sized shock is traced until its numbers overflow" {
@@ -76,4 +80,47 @@ test "an unstable system's sized shock is traced until its numbers overflow" {
   expect shock.responses(100).path("s0")[99] < -1000.0
   expect shock.responses(10_000).path("s0") fails :overflow
   expect shock.cumulative_responses(10_000).path("s0") fails :overflow
+}
+
+test "an unstable system's sized shock has no long-run effects, even if its amount is 0" {
+  model = dataset_of([growing(1, 100, 1.1), noise(2, 100)]).fit(1)
+  shock = model.sized_shock(each("s0", "s1"), each(1.0, 0.0))
+  _ = shock.long_run() catch e {
+    expect e == :unstable(model.root_moduli[0])
+    return
+  }
+
+  panic("an unstable system got long-run effects")
+}
+
+test "a sized shock's long-run effects are the plain version's, times its size" (
+  study: Study,
+  tenths: Tenths,
+  is_growing: Bool,
+) {
+  var columns = study.columns()
+  if is_growing {
+    for at, edit value in columns[0] { value += F64(1000).pow(F64(at) / F64(study.periods())) }
+  }
+
+  model = study.dataset_of(columns).fit(study.sample.lag)
+  fit = plain.fit(columns, model.lag, study.first_row(), study.extras())
+  expected = fit.settled(plain.cholesky(fit.covariance()))
+  for from, shocked in model.order {
+    for measured_by in model.order[from..] {
+      shock = model.sized_shock(shocked, F64(tenths) / 10.0, measured_by)
+      if model.lag > 0 and fit.growth_rate() >= 1.0 {
+        expect shock.long_run() fails :unstable(_)
+        continue
+      }
+
+      for to, series in model.order {
+        expect_near(
+          shock.long_run().effect(series),
+          expected[to][from] * shock.size,
+          tolerance: 1e-6,
+        )
+      }
+    }
+  }
 }
