@@ -34,6 +34,8 @@ fn shock_answers(model: Model, shock: Str, series: Str) -> List<F64> {
     + model.responses(3).path(shock, series)
     + model.cumulative_responses(3).path(shock, series)
     + model.error_shares(3).path(shock, series)
+    + model.sized_shock(shock, 2.0).responses(3).path(series)
+    + [model.sized_shock(shock, 2.0, measured_by: model.order[2]).long_run().effect(series)]
 }
 
 test "no answer depends on what the series are called, or how they're listed" {

@@ -22,6 +22,28 @@ fn unless_overflow(check: fn() fails Problem) {
   check() catch e { expect e is :overflow }
 }
 
+fn expect_sound_sizing(model: Model, from: Int, by: Int, amount: F64) {
+  shock = model.sized_shock(model.order[from], amount, measured_by: model.order[by]) catch e {
+    match e {
+      :measured_by_earlier(_) => expect by < from
+      :no_immediate_effect(_) => expect by > from
+      else => expect e is :overflow and by >= from
+    }
+
+    return
+  }
+
+  expect shock.size.is_finite() and shock.responses(1).path(model.order[by]) == [amount]
+  for series in model.order {
+    unless_overflow(() => expect_finite(shock.cumulative_responses(4).path(series)))
+    if model.is_stable() {
+      unless_overflow(() => expect_finite([shock.long_run().effect(series)]))
+    } else {
+      expect shock.long_run() fails :unstable(_)
+    }
+  }
+}
+
 fn expect_sound(model: Model, plan: [Series] = []) {
   expect_finite(model.root_moduli)
   for test in model.prediction_tests() { expect 0.0 <= test.p_value <= 1.0 }
@@ -44,6 +66,8 @@ fn expect_sound(model: Model, plan: [Series] = []) {
       if model.is_stable() {
         unless_overflow(() => expect_finite([model.long_run().effect(shock, series)]))
       }
+
+      for amount in [0.1, -1.7e308, 5e-324] { expect_sound_sizing(model, from, to, amount) }
     }
   }
 }

@@ -1,8 +1,8 @@
 // Shocks that are sized in the user's own units.
-import autoregression { Dataset, Model, Series }
+import autoregression { Dataset, Measure, Model, Problem, Series }
 import ./plain
 import ./samples { dataset_of, expect_near, expect_rounded, growing, noise }
-import ./studies { Study }
+import ./studies { Study, ahead }
 
 fn sales_and_stock() -> Model {
   sales = Series { name: "sales", values: [1.0, 2.0, 3.0, 4.0, 5.0] }
@@ -123,4 +123,43 @@ test "a sized shock's long-run effects are the plain version's, times its size" 
       }
     }
   }
+}
+
+fn ordinary_answers(model: Model, study: Study) -> List<F64> {
+  var answers = model.root_moduli + model.prediction_tests().map(test => test.statistic)
+  for series in model.order {
+    forecast = model.forecast_with(ahead, study.plan()).path(series)
+    answers += [model.constant(series)]
+      + forecast.flat_map(each => [each.mean, each.standard_error])
+    for shock in model.order {
+      answers += model.responses(3).path(shock, series) + model.error_shares(3).path(shock, series)
+      if model.is_stable() { answers.push(model.long_run().effect(shock, series)) }
+    }
+  }
+
+  answers
+}
+
+test "sized shocks change neither the model's answers nor each other's" (study: Study) {
+  model = study.dataset().fit(study.sample.lag)
+  before = ordinary_answers(model, study)
+  first = model.sized_shock("s0", 2.0)
+  path = first.responses(4).path("s0")
+  for series in model.order {
+    other = model.sized_shock("s0", -7.0, measured_by: series)
+    expect other.cumulative_responses(4).path(series)[0] == -7.0
+    if model.is_stable() { expect other.long_run().effect(series) succeeds }
+  }
+
+  expect ordinary_answers(model, study) == before
+  expect first.responses(4).path("s0") == path
+}
+
+test "a refusal of a sized shock says why" {
+  asked = Measure { shock: "prices", measured_by: "orders" }
+  expect "{Problem.amount_not_finite}" == "the shock's amount isn't a finite number"
+  expect "{Problem.measured_by_earlier(asked)}"
+    == "a shock to prices can't move orders at once, as that's earlier in the order"
+  expect "{Problem.no_immediate_effect(asked)}"
+    == "a shock to prices doesn't move orders at once, beyond rounding"
 }

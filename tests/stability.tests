@@ -66,12 +66,14 @@ test "a system that settles slowly keeps its long-run effects, up to the stated 
   expect model.is_stable()
   shock = model.responses(1).path("s0", "s0")[0]
   expect_near(model.long_run().effect("s0", "s0"), shock / (1.0 - root), tolerance: 1e-6)
+  expect_near(model.sized_shock("s0", 1.0).long_run().effect("s0"), 1.0 / (1.0 - root), 1e-6)
 }
 
 test "a root between the stated limit and 1 is unstable" {
   model = with_root(each(0.99999999 + 1e-14, 0.999999999999) * each(1.0, -1.0))
   expect not model.is_stable()
   expect model.long_run() fails :unstable(_)
+  expect model.sized_shock("s0", 1.0).long_run() fails :unstable(_)
 }
 
 test "a refusal holds the largest root" {

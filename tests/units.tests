@@ -126,3 +126,24 @@ test "every answer about the known terms follows the units" (
     }
   }
 }
+
+test "a sized shock follows the units" (study: Study, exponents: [Exponent; 3]) {
+  usual = study.dataset().fit(study.sample.lag)
+  columns = rescaled(study.columns(), exponents.map(each => Int(each)))
+  changed = study.dataset_of(columns).fit(study.sample.lag)
+  for from, shocked in usual.order {
+    for by in from..usual.order.size {
+      before = usual.sized_shock(shocked, 0.3, usual.order[by])
+      after = changed.sized_shock(shocked, F64(0.3).ldexp(exponents[by]), usual.order[by])
+      expect after.size == before.size
+      for to, series in usual.order {
+        expect after.responses(3).path(series)
+          == before.responses(3).path(series).map(move => move.ldexp(exponents[to]))
+        if usual.is_stable() {
+          expect after.long_run().effect(series)
+            == before.long_run().effect(series).ldexp(exponents[to])
+        }
+      }
+    }
+  }
+}
