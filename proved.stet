@@ -1,5 +1,5 @@
 // Rules that span several calls, in a caller's terms. This file is only here for its proofs.
-import ./autoregression { Cycle, Dataset, Input, Series }
+import ./autoregression { Cycle, Dataset, Input, Model, Series }
 
 pub type PathKind = responses | cumulative_responses | error_shares
 
@@ -72,4 +72,48 @@ pub fn long_run_level(
   claim if succeeds { not trend and seasons is none and inputs.is_empty() }
 
   Dataset(series, order, trend, seasons, inputs).fit(lag).long_run().mean(name)
+}
+
+// From the user's study and amount to the number that they read: in a sized shock's own period, the
+// measuring series moves by exactly the amount, and a series that's named before the shocked one
+// doesn't move. That goes for the running totals too.
+pub fn first_sized_move(
+  series: [Series],
+  order: [Text],
+  lag: Size,
+  periods: Size,
+  shocked: Int,
+  amount: F64,
+  measured_by: Str?,
+  moved: Int,
+  is_cumulative: Bool,
+  trend: Bool = false,
+  seasons: Cycle? = none,
+  inputs: [Input] = [],
+) -> F64 {
+  require 0 <= shocked < order.size, 0 <= moved < order.size, periods > 0
+
+  claim if succeeds and order[moved] == (measured_by else order[shocked]) { result == amount }
+  claim if succeeds and moved < shocked { result == 0.0 }
+
+  model = Dataset(series, order, trend, seasons, inputs).fit(lag)
+  shock = model.sized_shock(order[shocked], amount, measured_by)
+  paths = if is_cumulative { shock.cumulative_responses(periods) } else { shock.responses(periods) }
+  paths.path(order[moved])[0]
+}
+
+// From the user's model to the effect that they read: no sized shock gets one from a system that
+// has a root on or outside the unit circle.
+pub fn lasting_sized_effect(
+  model: Model,
+  shock: Str,
+  amount: F64,
+  measured_by: Str?,
+  series: Str,
+) -> F64 {
+  claim if succeeds {
+    every modulus in model.root_moduli { modulus < 1.0 }
+  }
+
+  model.sized_shock(shock, amount, measured_by).long_run().effect(series)
 }

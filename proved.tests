@@ -31,3 +31,16 @@ test "a study without a trend has a level to read" {
     trend: true,
   ) fails :no_single_level
 }
+
+test "a sized shock has first moves to read" {
+  order: List<Text> = ["orders", "prices"]
+  is_cumulative = each(false, true)
+  expect first_sized_move(listed(), order, 2, 3, 0, 0.3, "prices", 1, is_cumulative) == 0.3
+  expect first_sized_move(listed(), order, 2, 3, 1, 0.3, none, 1, is_cumulative) == 0.3
+  expect first_sized_move(listed(), order, 2, 3, 1, 0.3, none, 0, is_cumulative, true, 4) == 0.0
+}
+
+test "a stable system's sized shock has an effect to read" {
+  model = Dataset(listed(), ["orders", "prices"]).fit(1)
+  expect lasting_sized_effect(model, "orders", 0.3, "prices", "orders") succeeds
+}

@@ -82,6 +82,11 @@ test "an unstable system's sized shock is traced until its numbers overflow" {
   expect shock.cumulative_responses(10_000).path("s0") fails :overflow
 }
 
+test "a shock of 0 moves nothing, however long an unstable system is traced" {
+  shock = dataset_of([growing(1, 100, 1.1), noise(2, 100)]).fit(1).sized_shock("s0", 0.0)
+  expect shock.cumulative_responses(10_000).path(each("s0", "s1")) == List.filled(10_000, 0.0)
+}
+
 test "an unstable system's sized shock has no long-run effects, even if its amount is 0" {
   model = dataset_of([growing(1, 100, 1.1), noise(2, 100)]).fit(1)
   shock = model.sized_shock(each("s0", "s1"), each(1.0, 0.0))
