@@ -16,9 +16,7 @@ pub type Model {
   scales: List<Scale>,
   known: Known,
   regression: Regression,
-
-  // Its sized shocks share this, so that each is small.
-  dynamics: Frozen<Dynamics>,
+  dynamics: Dynamics,
 
   // The predictors of the first period after the data, but for the known terms.
   recent: List<F64>,
@@ -61,7 +59,7 @@ pub fn Dataset.fit(self, lag: Size) -> Model fails Problem {
     scales: @scales,
     known: @known.since(@periods),
     regression,
-    dynamics: Frozen.of(dynamics),
+    dynamics,
     recent,
   }
 }

@@ -15,7 +15,9 @@ pub type SizedShock {
   amount: F64,
   sizing: Sizing,
   scales: List<Scale>,
-  dynamics: Frozen<Dynamics>,
+
+  // This is a copy. To share it, a model would need a Frozen, and then couldn't be a constant.
+  dynamics: Dynamics,
 
   // The modulus of the largest root, unless the system settles down.
   unstable_root: F64?,

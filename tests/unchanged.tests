@@ -27,3 +27,9 @@ test "a forecast can be made where no failure is allowed" {
   model = shop()
   expect without_failing(() => model.forecast(3)).path("s0").size == 3
 }
+
+const built_in: Model = shop() catch _ { panic("the shop can be fitted") }
+
+test "a model can be fitted when the program is built, and kept in a constant" {
+  expect built_in.responses(3).path("s0", "s1") == shop().responses(3).path("s0", "s1")
+}
