@@ -1,6 +1,6 @@
 // Runs every call on a long dataset and on a wide one, and checks the answers against the system
 // that made them.
-import autoregression { Cycle, Dataset, Input, Series }
+import autoregression { Cycle, Dataset, Input, Model, Series }
 import random
 
 data Wrong { what: Text }
@@ -21,6 +21,23 @@ fn ring(count: Size, periods: Size) -> List<Series> {
   }
 
   List.filled_by(count, at => Series { name: "s{at}", values: columns[at] })
+}
+
+// Sizes a shock to every series, and compares one path of each with that of an ordinary shock.
+fn check_sized_shocks(model: Model) {
+  (totals, long_run) = (model.cumulative_responses(300), model.long_run())
+  for name in model.order {
+    shock = model.sized_shock(name, -2.5)
+    check(shock.size.is_near(-2.5, 0.1), "a shock's size")
+    check(shock.responses(1).path(name) == [-2.5], "a sized shock's amount")
+    traced = shock.cumulative_responses(300).path("s0")[299]
+    check(traced.is_near(shock.size * totals.path(name, "s0")[299], 1e-9), "a sized total")
+    effect = shock.long_run().effect("s0")
+    check(effect.is_near(shock.size * long_run.effect(name, "s0"), 1e-9), "a sized effect")
+  }
+
+  // The shocks are independent, so one only moves the next series at once by chance.
+  check(model.sized_shock("s0", 1.0, measured_by: "s1").size.abs() > 20.0, "a far-fetched size")
 }
 
 fn study(count: Size, periods: Size, lag: Size) {
@@ -44,6 +61,7 @@ fn study(count: Size, periods: Size, lag: Size) {
   check(model.error_shares(100).path("s1", "s0")[99] > 0.05, "the share")
   check(model.forecast(100).path("s0")[0].standard_error.is_near(1.0, 0.05), "the forecast error")
   Console.print("{count} series of {periods} periods at lag {lag}: {Clock.monotonic() - start}")
+  check_sized_shocks(model)
 }
 
 // The first series also has a trend, a peak in the last season, and a promotion that's worth 2.
@@ -85,6 +103,8 @@ fn study_with_known_terms(count: Size, periods: Size, lag: Size, seasons: Cycle)
   Console.print(
     "{count} series of {periods} periods at lag {lag}, with {seasons} seasons: {elapsed}"
   )
+
+  check_sized_shocks(model)
 }
 
 // Rounding builds up over many rows, and mustn't be mistaken for a shock.
@@ -94,6 +114,17 @@ fn refuse_a_total(periods: Size) {
   dataset = Dataset(parts + [Series { name: "total", values }], ["s0", "s1", "total"])
   _ = dataset.fit(1) catch :redundant_series(_) { return }
   fail Wrong { what: "the total" }
+}
+
+// Nor for a shock's effect on a series that it doesn't move. The second series repeats its values
+// while the first's change sign, so their dot product is exactly 0.
+fn refuse_an_unmoved_measure(periods: Size) {
+  parts = ring(2, periods / 2)
+  first = Series { name: "s0", values: parts[0].values + parts[0].values.map(value => -value) }
+  second = Series { name: "s1", values: parts[1].values + parts[1].values }
+  model = Dataset([first, second], ["s0", "s1"]).fit(0)
+  _ = model.sized_shock("s0", 1.0, measured_by: "s1") catch :no_immediate_effect(_) { return }
+  fail Wrong { what: "the unmoved series" }
 }
 
 // Nor for an input that the seasons don't explain.
@@ -112,5 +143,6 @@ fn main() {
   study_with_known_terms(count: 5, periods: 1_000_000, lag: 8, seasons: 12)
   study_with_known_terms(count: 5, periods: 20_000, lag: 8, seasons: 365)
   refuse_a_total(periods: 1_000_000)
+  refuse_an_unmoved_measure(periods: 1_000_000)
   refuse_a_holiday(periods: 1_000_000)
 }
