@@ -30,7 +30,7 @@ Rules 1 to 6 hold with a trend, seasons and inputs too, and for sized shocks. Th
 - A sized shock's size is the amount divided by what a shock of one standard deviation does to the measuring series in its own period. Its responses, totals and long-run effects are that shock's, times the size.
 - A shock can't be measured by a series that it doesn't move in its own period, so that's refused. This covers every series earlier in the order (rule 2), and a later one whose move could be just rounding (rule 4). It's refused even for an amount of 0, which any size would meet. A size that's merely far-fetched is given.
 - An unstable system has sized shocks, with their responses and totals. Only their long-run effects are refused, even for an amount of 0.
-- A sized shock is refused if its size overflows. Its other numbers only fail for the series whose path or effect overflows, when that's read. If its size is too small for a float, that reads as 0, and the series still move by what they should.
+- A sized shock is refused if its size overflows. Its other numbers only fail for the series whose path or effect overflows, when that's read. If its size is too small for a float, that reads as 0, and the series still move by what they should. A shock of 0 never overflows.
 - The fitted roots alone decide whether a wandering series gets long-run effects.
 - With a trend, seasons or inputs, the long-run level is refused. If the system is unstable too, that's the reason given.
 - Missing values aren't filled in or skipped, and a constant series is refused.

@@ -1,5 +1,5 @@
 # autoregression
-Fits vector autoregressions to series that move each other, such as orders, stock and prices. It chooses the lag, tests which series help predict which, and checks that the fitted system settles down. It returns joint forecasts, the response to a shock in each series, and each shock's share of forecast error. A study can allow for a trend, seasons and known inputs.
+Fits vector autoregressions to series that move each other, such as orders, stock and prices. It chooses the lag, tests which series help predict which, and checks that the fitted system settles down. It returns joint forecasts, the response to a shock in each series, and each shock's share of forecast error. A study can allow for a trend, seasons and known inputs, and a shock can be sized in your own units.
 
 Add it to your program with `stet add DIR local/autoregression`, where DIR is this folder.
 
@@ -59,6 +59,22 @@ in_all = model.long_run().input_effect("promo", "orders")
 
 The trend is the period's number, from 0 at the first value, which is in season 0. An input enters with its values from the same period back to its `delay`, which is 0 unless you give one. A fit starts at its lag or the longest delay, whichever is greater.
 
+## A shock in your own units
+An ordinary shock is one standard deviation. A sized shock moves a series by an amount that you give, in the shock's own period. Its numbers are the ordinary shock's, times its size. It needs no plan, and one fit serves any number of them.
+
+```stet
+// What follows if prices jump by 2?
+jump = model.sized_shock("prices", 2.0)
+orders_after = jump.responses(3).path("orders")
+
+// Or if a rush of orders is big enough to lift prices by 1?
+rush = model.sized_shock("orders", 1.0, measured_by: "prices")
+is_far_fetched = rush.size.abs() > 3.0
+in_all = rush.long_run().effect("orders")
+```
+
+The shock has to move the measuring series at once. One that's earlier in the order is refused with `:measured_by_earlier`, and a later one whose move could be just rounding with `:no_immediate_effect`.
+
 ## The calls
 | Call | What it gives |
 |-|-|
@@ -73,6 +89,8 @@ The trend is the period's number, from 0 at the first value, which is in season 
 | `model.forecast(periods)` | `.path(series)` has means, standard errors and intervals. `.covariance(a, b)` says how two series' errors move together. If the model has inputs, both fail with `:missing_from_plan`. |
 | `model.forecast_with(periods, plan)` | The same, from a plan that has one value of each input for each period. The plan is taken as certain. |
 | `model.responses(periods)` | `.path(shock, series)` follows a shock of one standard deviation, starting in its own period. `cumulative_responses` has the running totals. |
+| `model.sized_shock(shock, amount, measured_by)` | A shock that moves `measured_by`, or else its own series, by `amount` in its own period. `.size` is in standard deviations, with its sign. |
+| `sized.responses(periods)`, `sized.long_run()` | `.path(series)` follows a sized shock, starting in its own period, and `cumulative_responses` has the running totals. `.effect(series)` is the total response. `long_run` fails with `:unstable` as the model's does. |
 | `model.input_response(input, series, periods)` | What one more unit of an input in a single period does, starting in that period. `cumulative_input_response` has the running totals. |
 | `model.error_shares(periods)` | `.path(shock, series)` is that shock's share of the series' forecast error variance, starting one period ahead. |
 | `model.long_run()` | `.effect(shock, series)` and `.input_effect(input, series)` are the total responses. `.mean(series)` is where forecasts end up, and with a trend, seasons or inputs it fails with `:no_single_level`. `long_run` fails with `:unstable` if the system doesn't settle down, or rounding leaves that in doubt. |
@@ -82,9 +100,10 @@ A call that can't answer fails with a `Problem`, such as a missing value, a lag 
 ## Reading the results
 - Keep `max_lag` well under `longest_lag()`. With few rows to spare, every criterion favors the longest lag.
 - Series that wander, or have a trend that the study leaves out, often fit with a root just under 1, which counts as stable. Their p-values and long-run effects aren't reliable, so allow for the trend, or fit their changes instead.
+- If a shock barely moves the series that measures it, its size is huge, and is mostly chance. Look at the size before the rest.
 - Forecast errors take the fitted equations as exact, so intervals from a short history are too narrow. Responses and shares have no error bands.
 
-A study that makes every call takes about a second for 5 series of a million periods at lag 8, and about three for 40 series of 10,000 periods at lag 12. Finding the roots grows with the cube of series × lag, and `prediction_tests` with that times the number of series, so it can be the slowest call from about 100 series on. Each season and each delay of an input is one more predictor, and a fit grows with the square of those. A study of 5 series of 20,000 periods with 365 seasons takes under two seconds.
+A study that makes every call takes about a second for 5 series of a million periods at lag 8, and about three for 40 series of 10,000 periods at lag 12. Finding the roots grows with the cube of series × lag, and `prediction_tests` with that times the number of series, so it can be the slowest call from about 100 series on. Each season and each delay of an input is one more predictor, and a fit grows with the square of those. A study of 5 series of 20,000 periods with 365 seasons takes under two seconds. Each sized shock holds its own copy of the fitted system, which is about 2 MB for 40 series at lag 12.
 
 ## What's proved
 A call may refuse to answer. Except where a line says when it does, these are about the calls that answer, and that good data gets an answer is only tested.
@@ -93,15 +112,16 @@ A call may refuse to answer. Except where a line says when it does, these are ab
 - **Immediate effects.** A shock's first number is exactly zero for every series that's named earlier in the order, in `responses`, `cumulative_responses` and `error_shares`. The proof runs from the order that you pass to the number that you read, with or without a trend, seasons and inputs.
 - **Stability.** A model has series × lag roots. `is_stable()` is true exactly when no root that was found is larger than 0.99999999 or within `root_error` of 1. `long_run` fails with `:unstable` exactly when it's false, and the failure holds the largest of those roots. An input's long-run total can only be read from its result. Finding the roots, and that `root_error` covers their rounding, are only tested. It's an estimate, which roots that nearly coincide could exceed.
 - **Error shares.** In every period, the shocks' shares of a series' error are each between 0 and 1, and add up to 1, give or take 1e-15 for each series. This also runs to the numbers that you read. That each shock gets the right share is only tested.
+- **Sized shocks.** In a sized shock's own period, the measuring series moves by exactly your amount, and every series that's named before the shocked one by exactly zero, in its responses and its running totals. The proof runs from the study and amount that you pass to the number that you read. Its `long_run` fails, with `:unstable`, exactly when the model's `is_stable()` is false. `sized_shock` fails with `:unknown_series` exactly when a name isn't one of the series, and otherwise with `:amount_not_finite` exactly when the amount isn't finite. Its size, all its other numbers, and the refusal of a measuring series that doesn't move are only tested. The rounding that such a move is compared with is an estimate.
 - **Your series.** However you list them, each place in the order holds the values of the series with that name, all divided by one number and shifted by another. `fit` is given one row of them for each period from its lag or the longest delay on. Choosing those two numbers, and undoing them in the answers, are only tested.
 - **Trend, seasons and inputs.** The rows have a column for the constant, any trend, each season after 0 and each input at each of its delays, and no more besides the series. Each holds the value for the row's own period, with the trend and inputs scaled as a series is. A study that has any of them never gets a long-run level. That each weight and test is read from the right columns, and that forecasts carry them on rightly, are only tested.
 - **Plans.** If two plans agree before some period, their forecasts before it are exactly equal, and so are all their standard errors. That's for the paths that can be read, since one that overflows anywhere fails as a whole. `forecast_with` succeeds exactly when the plan names each input once and nothing else, with one finite value for each period. The reason that it gives, and the refusal of a forecast that has no plan, are only tested.
 - **Refusals.** `Dataset` succeeds exactly when there's at least one series, the series and inputs have different names and the same number of periods, each is finite and not constant, the order names each series once and nothing else, and there are enough rows for lag 0. Enough is one equation's coefficients plus the number of series. `fit` and `compare_lags` fail with `:lag_too_long` exactly when there aren't enough for their lag. The reason that `Dataset` gives, and which series and inputs count as redundant, are only tested.
 
 ## What's checked as it runs
-No call returns a NaN or an infinity. Results are checked on every call, and one that's too large fails with `:overflow`. What's proved is that no score, root, root error, constant, coefficient, trend, offset, test, forecast, interval, response, share or long-run result gets past those checks. Indexes are checked as the code runs too, and it isn't proved that a call never panics.
+No call returns a NaN or an infinity. Results are checked on every call, and one that's too large fails with `:overflow`. What's proved is that no score, root, root error, constant, coefficient, trend, offset, test, forecast, interval, shock size, response, share or long-run result gets past those checks. Indexes are checked as the code runs too, and it isn't proved that a call never panics.
 
 ## What's only tested
-That the numbers are those of the least-squares fit is only tested. Equations, scores, the largest root, the product of the roots, F statistics, p-values, forecasts, responses, shares and long-run results are compared with a plain textbook version on generated systems, with and without a trend, seasons and inputs, and so are the inputs' effects. Eigenvalues and probabilities are compared with values from mpmath.
+That the numbers are those of the least-squares fit is only tested. Equations, scores, the largest root, the product of the roots, F statistics, p-values, forecasts, responses, shares and long-run results are compared with a plain textbook version on generated systems, with and without a trend, seasons and inputs, and so are the inputs' effects and sized shocks. Eigenvalues and probabilities are compared with values from mpmath.
 
-Other tests follow the answers through changes of units, names, listing and order. They also cover both sides of the limits on stable roots and redundant series, systems on the edge of stability, overflows, series that are nearly alike, wild values, odd data, and how often intervals and F tests are right. That a program without a trend, seasons or inputs gets the answers that it did before is tested to the last digit, on one study.
+Other tests follow the answers through changes of units, names, listing and order. They also cover both sides of the limits on stable roots and redundant series, systems on the edge of stability, overflows, series that are nearly alike, wild values, odd data, and how often intervals and F tests are right. That a program without a trend, seasons or inputs gets the answers that it did before is tested to the last digit, on one study. A sized shock only reads its model, which the compiler checks, and a test compares the model's answers before and after.
