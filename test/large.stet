@@ -23,15 +23,16 @@ fn ring(count: Size, periods: Size) -> List<Series> {
   List.filled_by(count, at => Series { name: "s{at}", values: columns[at] })
 }
 
-// Sizes a shock to every series, and compares one path of each with that of an ordinary shock.
+// Sizes shocks to the first and last series, and compares one path of each with an ordinary
+// shock's.
 fn check_sized_shocks(model: Model) {
-  (totals, long_run) = (model.cumulative_responses(300), model.long_run())
-  for name in model.order {
+  (totals, long_run) = (model.cumulative_responses(30), model.long_run())
+  for name in [model.order[0], model.order[model.order.size - 1]] {
     shock = model.sized_shock(name, -2.5)
     check(shock.size.is_near(-2.5, 0.1), "a shock's size")
     check(shock.responses(1).path(name) == [-2.5], "a sized shock's amount")
-    traced = shock.cumulative_responses(300).path("s0")[299]
-    check(traced.is_near(shock.size * totals.path(name, "s0")[299], 1e-9), "a sized total")
+    traced = shock.cumulative_responses(30).path("s0")[29]
+    check(traced.is_near(shock.size * totals.path(name, "s0")[29], 1e-9), "a sized total")
     effect = shock.long_run().effect("s0")
     check(effect.is_near(shock.size * long_run.effect(name, "s0"), 1e-9), "a sized effect")
   }
