@@ -106,17 +106,25 @@ A call that can't answer fails with a `Problem`, such as a missing value, a lag 
 A study that makes every call takes about a second for 5 series of a million periods at lag 8, and about three for 40 series of 10,000 periods at lag 12. Finding the roots grows with the cube of series × lag, and `prediction_tests` with that times the number of series, so it can be the slowest call from about 100 series on. Each season and each delay of an input is one more predictor, and a fit grows with the square of those. A study of 5 series of 20,000 periods with 365 seasons takes under two seconds. Each sized shock holds its own copy of the fitted system, which is about 2 MB for 40 series at lag 12.
 
 ## What's proved
-A call may refuse to answer. Except where a line says when it does, these are about the calls that answer, and that good data gets an answer is only tested.
-- **Common rows.** Every lag from 0 to `max_lag` is scored from a regression that was given one row for each period from `max_lag` or the longest delay on, whichever is greater, and no other. Each row holds that period's values, those of the `max_lag` periods before it, and the constant, trend, seasons and inputs. The arithmetic from those rows to a score is only tested, against separate fits.
-- **The best lag.** No candidate scores lower than the one that `best` picks, and no shorter lag ties with it. That each criterion reads its own score, and that the default is BIC, are only tested.
-- **Immediate effects.** A shock's first number is exactly zero for every series that's named earlier in the order, in `responses`, `cumulative_responses` and `error_shares`. The proof runs from the order that you pass to the number that you read, with or without a trend, seasons and inputs.
-- **Stability.** A model has series × lag roots. `is_stable()` is true exactly when no root that was found is larger than 0.99999999 or within `root_error` of 1. `long_run` fails with `:unstable` exactly when it's false, and the failure holds the largest of those roots. An input's long-run total can only be read from its result. Finding the roots, and that `root_error` covers their rounding, are only tested. It's an estimate, which roots that nearly coincide could exceed.
-- **Error shares.** In every period, the shocks' shares of a series' error are each between 0 and 1, and add up to 1, give or take 1e-15 for each series. This also runs to the numbers that you read. That each shock gets the right share is only tested.
-- **Sized shocks.** In a sized shock's own period, the measuring series moves by exactly your amount, and every series that's named before the shocked one by exactly zero, in its responses and its running totals. The proof runs from the study and amount that you pass to the number that you read. Its `long_run` fails, with `:unstable`, exactly when the model's `is_stable()` is false. `sized_shock` fails with `:unknown_series` exactly when a name isn't one of the series, and otherwise with `:amount_not_finite` exactly when the amount isn't finite. Its size, all its other numbers, and the refusal of a measuring series that doesn't move are only tested. The rounding that such a move is compared with is an estimate.
-- **Your series.** However you list them, each place in the order holds the values of the series with that name, all divided by one number and shifted by another. `fit` is given one row of them for each period from its lag or the longest delay on. Choosing those two numbers, and undoing them in the answers, are only tested.
-- **Trend, seasons and inputs.** The rows have a column for the constant, any trend, each season after 0 and each input at each of its delays, and no more besides the series. Each holds the value for the row's own period, with the trend and inputs scaled as a series is. A study that has any of them never gets a long-run level. That each weight and test is read from the right columns, and that forecasts carry them on rightly, are only tested.
-- **Plans.** If two plans agree before some period, their forecasts before it are exactly equal, and so are all their standard errors. That's for the paths that can be read, since one that overflows anywhere fails as a whole. `forecast_with` succeeds exactly when the plan names each input once and nothing else, with one finite value for each period. The reason that it gives, and the refusal of a forecast that has no plan, are only tested.
-- **Refusals.** `Dataset` succeeds exactly when there's at least one series, the series and inputs have different names and the same number of periods, each is finite and not constant, the order names each series once and nothing else, and there are enough rows for lag 0. Enough is one equation's coefficients plus the number of series. `fit` and `compare_lags` fail with `:lag_too_long` exactly when there aren't enough for their lag. The reason that `Dataset` gives, and which series and inputs count as redundant, are only tested.
+These rules hold whenever a call gives an answer. They don't promise that it gives one, unless they say "exactly when". Nor do they show that a score, weight, forecast, response or share has the right value, since that arithmetic is only tested.
+
+- **Common rows.** Every lag from 0 to `max_lag` is scored on the same periods: all those from `max_lag` or the longest delay on, whichever is greater.
+- **The best lag.** `best` picks the lowest score, and the shortest lag if there's a tie. That each criterion reads its own score, and that the default is BIC, are only tested.
+- **Immediate effects.** In its own period, a shock has exactly zero effect on every series that's earlier in your order. That goes for responses, running totals and error shares, and for sized shocks.
+- **Stability.** An unstable system should never get long-run effects. That's proved only as far as the roots that were found are right.
+  - `is_stable()` is false exactly when one of the series × lag roots is larger than 0.99999999, or within `root_error` of 1.
+  - `long_run`, of a model or a sized shock, fails with `:unstable` exactly when `is_stable()` is false. The model's failure holds the largest root.
+  - Finding the roots and estimating `root_error` are only tested, and **they can be wrong when several roots nearly coincide close to 1**. An unstable system can then pass as stable and get long-run effects. REVIEWS.md has examples, which were built for the purpose.
+- **Error shares.** In every period, the shocks' shares of a series' error are each between 0 and 1. They add up to 1, give or take 1e-15 for each series.
+- **Sized shocks.** In a sized shock's own period, the measuring series' response and running total are exactly your amount. That number is your amount handed back, so it doesn't show that the shock was sized rightly. The size, and the numbers that follow from it, are only tested.
+- **Your data.** A fit uses every period from its lag or the longest delay on, whichever is greater. Each row holds that period's values and those of the `lag` periods before it, under the right names, however you list the series. The values are rescaled first. Choosing that scale, and turning the answers back into your units, are only tested.
+- **Trend, seasons and inputs.** Each row also holds the constant, the trend, seasons and delayed inputs that you asked for, and nothing else. A study with a trend, seasons or inputs never gets a long-run level.
+- **Plans.** Changing a plan from some period on leaves the earlier forecasts, and all the standard errors, exactly as they were. But if the change makes any period of a path overflow, none of that path can be read.
+- **Refusals.** These four are proved. Other refusals are only tested, such as of a redundant series or input, a forecast with no plan, or a measuring series that the shock doesn't move. So are the reasons that `Dataset` and `forecast_with` give.
+  - `fit` and `compare_lags` fail with `:lag_too_long` exactly when their lag leaves too few rows. They need one for each coefficient of an equation, and one more for each series.
+  - `Dataset` succeeds exactly when all of these hold: there's at least one series; the series and inputs have different names and equal lengths; each is finite and not constant; the order names each series once and nothing else; and there are enough rows for lag 0.
+  - `forecast_with` succeeds exactly when the plan names each input once and nothing else, with one finite value for each period.
+  - `sized_shock` fails with `:unknown_series` exactly when a name isn't one of the series. Otherwise, it fails with `:amount_not_finite` exactly when the amount isn't finite.
 
 ## What's checked as it runs
 No call returns a NaN or an infinity. Results are checked on every call, and one that's too large fails with `:overflow`. What's proved is that no score, root, root error, constant, coefficient, trend, offset, test, forecast, interval, shock size, response, share or long-run result gets past those checks. Indexes are checked as the code runs too, and it isn't proved that a call never panics.
