@@ -22,7 +22,7 @@ The miss grows with the number of roots that are close together. This fit, also 
 
 With six series, a root of 1.002 passed as stable. Sometimes `is_stable()` is true and `long_run` fails with `:overflow` instead, as for a = 3 2 7 6 8 9 8 11 -41.7793202533396 and b = -3 0 -1 -4 0 3 5 9 33.49786067902829, whose root is 1.0000000131.
 
-README.md named this gap, but the spec allows no exception. Real data is unlikely to meet it: each last period above was solved for, to put the roots close together on both sides of 1, and 2 to 11% of such studies of two to six series got through. None of the other studies below did, including 12,000 of rounded polynomials, whose roots also gather near 1.
+README.md named this gap, but the spec allows no exception. Real data is unlikely to meet it: each last period above was solved for, to put the roots close together on both sides of 1, and 1 to 11% of such studies of two to six series got through. None of the other studies below did, including 12,000 of rounded polynomials, whose roots also gather near 1.
 
 ### For the owner to decide
 README.md or NOTES.md names each of these, but they could hurt a user.
@@ -33,7 +33,7 @@ README.md or NOTES.md names each of these, but they could hurt a user.
 
 ### What was tried, and was right
 - The numbers from every call on a dataset, model or sized shock were compared with a separate 90-digit least-squares fit, to four digits, on 3,000 studies. They had 1 to 3 series, lags 0 to 3, trends, seasons and delayed inputs, and as few rows as are allowed. The data included counts, rare events, random walks, growth by up to 1e11, levels of 1e9, wild values, a mark such as 999999 in every series at once, series alike to eight digits, and mixed units. Four stable systems with a root within 1.1e-6 of 1 were counted as in doubt, as NOTES.md allows.
-- So were the 6,854 that could be fitted of 12,000 studies of steps, pulses, cycles and small counts, which have many ties. Nothing panicked. In both sets, the only other differences were in the smaller roots: a repeated root of 0 can be reported as about 0.0005.
+- So were the 6,854 that could be fitted of 12,000 studies of steps, pulses, cycles and small counts, which have many ties. Nothing panicked. In both sets, the only other difference was that a repeated root of 0 can be reported as a small number, such as 0.0005.
 - The ticket's shop was given sized shocks from 5e-324 to 1.7e308, falls, 0 and -0, by each measuring series.
 - The time for forecasts and sized responses grows in step with their length, and a million periods took under a second.
 - README.md's first example runs in a new project that adds the package.
