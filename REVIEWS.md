@@ -37,3 +37,33 @@ README.md or NOTES.md names each of these, but they could hurt a user.
 - The ticket's shop was given sized shocks from 5e-324 to 1.7e308, falls, 0 and -0, by each measuring series.
 - The time for forecasts and sized responses grows in step with their length, and a million periods took under a second.
 - README.md's first example runs in a new project that adds the package.
+
+## 2027-01-09, second review, at 9788e43
+One new bug was found. The one above is still open, as the code hasn't changed.
+
+### Bug: the test of a smooth input can be far off, and call it significant when it isn't
+Fit one series at lag 1, over the periods t = 0 to 19, with one input that has a delay of 2:
+- `total` is 100,000,000 × t, plus 3 1 4 1 5 9 2 6 5 3 5 8 9 7 9 3 2 3 8 4.
+- The input `wave` is sin(t / 2), rounded to nine decimals: 0, 0.479425539, 0.841470985 and so on.
+
+**The right answer** to `test_prediction(["wave"], "total")` is F = 0.158161 and p = 0.92, so the wave doesn't help. That's from fitting with and without it, in exact fractions. The data leaves no doubt: moving every value by its last bit leaves F at 0.15816, and the package's own AIC scores, with and without the wave on the same rows, imply that F too. Rule 4 in NOTES.md promises the least-squares numbers, "whatever units I use and however I list the series".
+
+**The program** gives F = 269.0 and p = 6.0e-12, with no warning. With the wave multiplied by 10 it gives F = 67.6, and by 100, F = 10.1. The fit's weights, forecasts and responses are right.
+
+It also happens in other kinds of study:
+- **With ordinary series.** Take the orders and prices of the ticket's shop at lag 1, with no trend or seasons. Give them the inputs sin(t / 3) and sin(t / 7), each to nine decimals and with a delay of 3. The test of the first on orders should have F = 0.6027 and p = 0.67, and it does if that input is listed last. Listed first, it has F = 1.0448 and p = 0.44.
+- **With no inputs.** Two series of noise that was heavily smoothed and kept to ten decimals, fitted at lag 24, gave p = 0.0013 for one predicting the other, where 0.24 is right. This was much rarer.
+
+Every case had a cause that its own past explains to about six digits or more, such as a computed tide or length of day, beside another term that's also very regular. I tried 20,000 studies with such an input. In about 520 the F was off by more than 2%, and 120 tests fell on the wrong side of p = 0.05. It was never that far off where the only other term was one noisy series.
+
+### For the owner to decide
+1. **A wild value that no row uses still gets the fit refused.** This goes further than item 4 above, and than NOTES.md, which only name a first or last value. Take the shop at lag 1 with no trend or seasons, and give promo a delay of 4, so that the rows use no price before period 3. With a price of 1e13 in period 1 or 2, the fit says that prices follow "exactly from the other series or from the past". With 1e12 it's fitted. Should such a value be ignored, or named?
+2. **At a long lag, a root of 0 can be reported as 0.8.** One series has 840 zeros, but for 1 in period 173 and -1 in period 504. At lag 168 every weight and root is exactly 0, but `root_moduli[0]` is 0.805. A root that's repeated so often is very sensitive to rounding, and the system still counts as stable. Should README.md warn of it?
+3. **Two calls take much longer than their fit.** `prediction_tests` took 26 s for 500 series of 2,500 periods at lag 2, which took 2 s to fit. A week of minutes ahead, with two series and 1,440 seasons, took 8 s to forecast, and as long again for `responses`. README.md warns of the first, but only says that seasons slow the fit. Should these be quicker?
+
+### What was tried, and was right
+- 2,000 studies that are wider and deeper than the last review's were compared with a separate 130-digit fit, to four digits. They had up to 12 series, lags up to 60, up to three inputs with delays up to 14, and row counts on both sides of 256. Scores, weights, the largest root, forecasts, covariances, responses, shares, sized shocks and long-run results agreed, but for the F tests and zero roots above. Two were refused as redundant though an exact fit exists.
+- 9,000 more were compared to 2%, and had smooth or filtered data, such as tides, growth curves and moving averages. No unstable system passed as stable, and nothing panicked. With data that its past explains to eight digits or more, some were refused as redundant, counted as in doubt though stable, or refused a measuring series, as NOTES.md allows.
+- Rules 8 and 10: 5,000 studies with no trend, seasons or inputs gave the same digits and refusals at 53e18d2, before those were added, at 517b768, before sized shocks, and now.
+- Turning an F into a p-value gave a probability on 3 million inputs, with up to 1e8 degrees of freedom. On 2,500 of them it matched an integral to six digits.
+- The calls in README.md's second and third examples run in a new project that adds the package, and that project can be released. 200 tasks that sized shocks on one model got the same answers as a plain loop.
