@@ -4,11 +4,11 @@ import autoregression {
 }
 import ./samples { expect_rounded }
 
-const orders = [
+pub const orders = [
   50, 57, 60, 60, 49, 53, 65, 62, 53, 62, 55, 71, 52, 60, 62, 67, 63, 58, 64, 78, 56, 64,
 ]
 
-const prices = [
+pub const prices = [
   20, 21, 23, 24, 22, 21, 22, 26, 25, 22, 24, 23, 27, 24, 25, 26, 26, 28, 25, 27, 30, 26,
 ]
 
