@@ -100,10 +100,11 @@ A call that can't answer fails with a `Problem`, such as a missing value, a lag 
 ## Reading the results
 - Keep `max_lag` well under `longest_lag()`. With few rows to spare, every criterion favors the longest lag.
 - Series that wander, or have a trend that the study leaves out, often fit with a root just under 1, which counts as stable. Their p-values and long-run effects aren't reliable, so allow for the trend, or fit their changes instead.
+- A prediction test is that of fitting with and without its causes, to about 14 digits, less those to which any series or input is explained by the other terms. So beside a wave that its own past explains to nine digits, F is right to about 1e-5 times 1 + F. Just short of being refused as redundant, it has one or two digits.
 - If a shock barely moves the series that measures it, its size is huge, and is mostly chance. Look at the size before the rest.
 - Forecast errors take the fitted equations as exact, so intervals from a short history are too narrow. Responses and shares have no error bands.
 
-A study that makes every call takes about a second for 5 series of a million periods at lag 8, and about three for 40 series of 10,000 periods at lag 12. Finding the roots grows with the cube of series × lag, and `prediction_tests` with that times the number of series, so it can be the slowest call from about 100 series on. Each season and each delay of an input is one more predictor, and a fit grows with the square of those. A study of 5 series of 20,000 periods with 365 seasons takes under two seconds. Each sized shock holds its own copy of the fitted system, which is about 2 MB for 40 series at lag 12.
+A study that makes every call takes about a second for 5 series of a million periods at lag 8, and about three for 40 series of 10,000 periods at lag 12. Finding the roots grows with the cube of series × lag, and so does `prediction_tests`. Each season and each delay of an input is one more predictor, and a fit grows with the square of those. A study of 5 series of 20,000 periods with 365 seasons takes under two seconds. Each sized shock holds its own copy of the fitted system, which is about 2 MB for 40 series at lag 12.
 
 ## What's proved
 These rules hold whenever a call gives an answer. They don't promise that it gives one, unless they say "exactly when". Nor do they show that a score, weight, forecast, response or share has the right value, since that arithmetic is only tested.
@@ -130,6 +131,6 @@ These rules hold whenever a call gives an answer. They don't promise that it giv
 No call returns a NaN or an infinity. Results are checked on every call, and one that's too large fails with `:overflow`. What's proved is that no score, root, root error, constant, coefficient, trend, offset, test, forecast, interval, shock size, response, share or long-run result gets past those checks. Indexes are checked as the code runs too, and it isn't proved that a call never panics.
 
 ## What's only tested
-That the numbers are those of the least-squares fit is only tested. Equations, scores, the largest root, the product of the roots, F statistics, p-values, forecasts, responses, shares and long-run results are compared with a plain textbook version on generated systems, with and without a trend, seasons and inputs, and so are the inputs' effects and sized shocks. Eigenvalues and probabilities are compared with values from mpmath.
+That the numbers are those of the least-squares fit is only tested. Equations, scores, the largest root, the product of the roots, F statistics, p-values, forecasts, responses, shares and long-run results are compared with a plain textbook version on generated systems, with and without a trend, seasons and inputs, and so are the inputs' effects and sized shocks. F statistics are also compared with exact fits in big integers, on waves, running totals and smoothed series that are regular to between 5 and 12 digits. Eigenvalues and probabilities are compared with values from mpmath.
 
 Other tests follow the answers through changes of units, names, listing and order. They also cover both sides of the limits on stable roots and redundant series, systems on the edge of stability, overflows, series that are nearly alike, wild values, odd data, and how often intervals and F tests are right. That a program without a trend, seasons or inputs gets the answers that it did before is tested to the last digit, on one study. A sized shock only reads its model, which the compiler checks, and a test compares the model's answers before and after.

@@ -24,8 +24,7 @@ pub fn Model.test_prediction(self, causes: [Text], effect: Str) -> PredictionTes
     if @known.inputs.any(input => input.name == cause) {
       dropped.extend(@known.input_columns(cause))
     } else {
-      from = position(@order, cause)
-      for delay in 1..=@lag { dropped.push(@regression.predictor(from, delay)) }
+      dropped.extend(@regression.past_of(position(@order, cause)))
     }
   }
 
@@ -52,17 +51,21 @@ fn Model.test_dropping(self, dropped: [Int], causes: [Text], effect: Str) -> Pre
   to = position(@order, effect)
   if dropped.is_empty() { fail Problem.nothing_to_test }
 
-  gain = @regression.explained_only_by(dropped, to) / F64(dropped.size)
+  @test_gain(@regression.explained_only_by(dropped, [to])[0], dropped.size, causes, to)
+}
+
+// Tests `count` predictors that take `gain` off a series' sum of squared residuals.
+fn Model.test_gain(self, gain: F64, count: Size, causes: [Text], to: Int) -> PredictionTest {
   variance = math.sum_of(@dynamics.impacts, impact => impact[to] * impact[to])
-  statistic = finite(gain / variance)
+  statistic = finite(gain / F64(count) / variance)
   degrees = @regression.degrees_of_freedom()
   PredictionTest {
     causes,
-    effect,
+    effect: @order[to],
     statistic,
-    numerator_degrees: dropped.size,
+    numerator_degrees: count,
     denominator_degrees: degrees,
-    p_value: finite(distributions.f_tail(statistic, dropped.size, degrees)),
+    p_value: finite(distributions.f_tail(statistic, count, degrees)),
   }
 }
 
@@ -75,27 +78,23 @@ pub fn Model.prediction_tests(self) -> List<PredictionTest> fails Problem {
 
   var tests = List<PredictionTest>()
   if @lag == 0 { return tests }
-  for cause in @order {
-    for effect in @order {
-      if cause != effect { tests.push(@test_prediction([cause], effect)) }
+  effects = List.filled_by(@order.size, to => to)
+  for from, cause in @order {
+    // One fit without the cause serves all its effects.
+    for to, gain in @regression.explained_only_by(@regression.past_of(from), effects) {
+      if from != to { tests.push(@test_gain(gain, @lag, [cause], to)) }
     }
   }
 
   tests
 }
 
-// Returns how much a series' sum of squared residuals would grow without these predictors.
-//
-// Their rows of the triangle's inverse span the directions that no other predictor reaches. So the
-// answer is the squared length of the series in those directions, which takes no second fit, and no
-// subtraction of two sums that are nearly equal.
-fn Regression.explained_only_by(self, dropped: [Int], series: Int) -> F64 {
-  size = @predictor_count(@lag)
-  var columns = dropped.map(predictor => {
-    @triangle.coordinates(List.filled_by(size, at => if at == predictor { 1.0 } else { 0.0 }))
-  })
+// Returns the columns of a series' past values.
+fn Regression.past_of(self, series: Int) -> List<Int> {
+  List.filled_by(@lag, back => @predictor(series, back + 1))
+}
 
-  columns.push(copy @triangle.columns[@outcome(series)][..size])
-  explained = copy Triangle.of(columns).columns[dropped.size][..dropped.size]
-  math.dot(explained, explained)
+// Returns how much each effect's sum of squared residuals would grow without these predictors.
+fn Regression.explained_only_by(self, dropped: [Int], effects: [Int]) -> List<F64> {
+  @triangle.explained_only_by(dropped, @predictor_count(@lag), effects.map(to => @outcome(to)))
 }

@@ -110,6 +110,37 @@ pub fn Triangle.residuals(self, first: Int, count: Size) -> Triangle {
   }))
 }
 
+// Returns how much each target's sum of squared residuals on the first `count` columns would grow
+// without the dropped ones.
+//
+// Removing a column leaves a row to spare. Rotations clear the kept columns out of those rows, and
+// what's left in them is what only the dropped columns explain. That's a second fit, and as exact
+// as the first. The inverse's rows would give the answer too, but they magnify rounding twice over.
+pub fn Triangle.explained_only_by(self, dropped: [Int], count: Size, targets: [Int]) -> List<F64> {
+  first = dropped.min() else count
+  kept = List.filled_by(count - first, at => first + at).filter(column => not dropped.has(column))
+  columns = kept + targets
+  var spares = dropped.sorted().map(row => columns.map(column => @entry(row, column)))
+  for at, row in kept {
+    var own = columns[at..].map(column => @columns[column][row])
+    for edit spare in spares { rotate(edit own, edit spare[at..]) }
+  }
+
+  List.filled_by(targets.size, at => math.sum_of(spares, spare => spare[kept.size + at].powi(2)))
+}
+
+// Mixes two rows so that `lower` starts with 0, and the columns keep their dot products.
+simd fn rotate(edit upper: [F64], edit lower: [F64]) {
+  require upper.size == lower.size
+
+  if lower[0] == 0.0 { return }
+  length = upper[0].hypot(lower[0])
+  (cos, sin) = (upper[0] / length, lower[0] / length)
+  for at in 0..upper.size {
+    (upper[at], lower[at]) = (cos * upper[at] + sin * lower[at], cos * lower[at] - sin * upper[at])
+  }
+}
+
 // Returns the columns of the inverse, each down to its diagonal.
 pub fn Triangle.inverse(self) -> List<List<F64>> {
   List.filled_by(@columns.size, at => @solve(List.filled(at, 0.0) + [1.0]))
