@@ -61,3 +61,35 @@ pub fn f_statistic(kept: Matrix, dropped: Matrix, outcome: [F64]) -> F64 {
   gain = short[last][last].mul(full_divisor).sub(left)
   ratio(gain, left) * F64(outcome.size - last) / F64(dropped.size)
 }
+
+// Rounding could cost a power of the companion matrix hundreds of bits, so it keeps this many.
+const precision = 800
+
+// Returns the largest root's modulus, to about 12 digits, as the rate at which powers of the
+// companion matrix grow. Each of the `extras` has a value for every period.
+pub fn growth_rate(columns: Matrix, lag: Size, extras: Matrix = []) -> F64 {
+  (count, size) = (columns.size, columns.size * lag)
+  past = List.filled_by(size, at => delayed(columns[at % count], lag, 1 + at / count))
+  known = [List.filled(past[0].size, 1.0)] + extras.map(extra => delayed(extra, lag, 0))
+  outcomes = columns.map(column => delayed(column, lag, 0))
+  (rows, divisor) = eliminated(wholes(past + known + outcomes), size + known.size)
+  var power = List.filled_by(size, i => List.filled_by(size, j => {
+    if j >= count {
+      return Integer.from_int(if j == i + count { 1 } else { 0 }).shl(precision)
+    }
+
+    weight = rows[i][size + known.size + j].shl(precision)
+    weight.div_rem_floor(divisor)?.quotient else panic("no predictor is redundant")
+  }))
+
+  var doublings = 0.0
+  for squarings in 0..50 {
+    bits = power.flat_map(row => row.map(entry => entry.magnitude.bit_length())).max() else 0
+    doublings += F64(bits - precision).ldexp(-squarings)
+    shrunk = power.map(row => row.map(entry => entry.shl(precision).shr(bits)))
+    across = List.filled_by(size, j => shrunk.map(row => row[j]))
+    power = shrunk.map(row => across.map(column => dot(row, column).shr(precision)))
+  }
+
+  F64(2).pow(doublings)
+}
