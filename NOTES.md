@@ -6,8 +6,8 @@ None.
 ## Rules that must always hold
 1. Candidate lags are compared on exactly the same rows.
 2. A shock has exactly zero immediate effect on series that come earlier in my stated order.
-3. I never get a long-run effect from a fitted system that is unstable.
-4. The numbers I get are those of the least-squares fit to my data, whatever units I use and however I list the series.
+3. I never get a long-run effect from a fitted system that is unstable, however close together its roots are.
+4. The numbers I get are those of the least-squares fit to my data, whatever units I use and however I list the series and inputs. A prediction test is that of the fits with and without its causes.
 5. The shocks' shares of a series' forecast error are each between 0 and 1, and add up to 1.
 6. Data that can't support a fit is refused with a reason. I never get a NaN or an infinity as an answer.
 7. Changing my plan for one period leaves the forecasts of all earlier periods, and every standard error, exactly as they were.
@@ -18,7 +18,7 @@ None.
 Rules 1 to 6 hold with a trend, seasons and inputs too, and for sized shocks. The reasons for a refusal may grow, even though a program that lists every reason then needs a catch-all. That's no breach of rule 8.
 
 ## Other rules
-- A system is stable if no root is larger than 0.99999999 or within `root_error` of 1, so that rounding doesn't pass off a root of 1. That error is far under 1e-8 for ordinary data. It's about 1e-4 for series that agree to nine digits or that a trend, seasons or inputs explain that closely, and 1e-6 for one that's a billion standard deviations from zero. A system that's in doubt counts as unstable.
+- A system is stable if no root is larger than 0.99999999 or within `root_error` of 1, so that rounding doesn't pass off a root of 1. That error is far under 1e-8 for ordinary data. It's about 1e-4 for series that agree to nine digits or that a trend, seasons or inputs explain that closely, and 1e-6 for one that's a billion standard deviations from zero. It's larger where roots nearly coincide near the unit circle, up to 1. A system that's in doubt counts as unstable.
 - Lag 0 is a candidate, and a tie goes to the shorter lag. A model of lag 0 is stable. Its list of prediction tests is empty, and asking it to test only series fails.
 - A fit starts at its lag or the longest delay of an input, whichever is greater, which can give it more rows than the comparison used. A comparison does likewise with its longest lag, and every candidate has the trend, seasons and inputs.
 - A fit needs as many rows as one equation's coefficients plus the number of series. If even lag 0 has too few, `Dataset` refuses the data.

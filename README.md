@@ -100,6 +100,7 @@ A call that can't answer fails with a `Problem`, such as a missing value, a lag 
 ## Reading the results
 - Keep `max_lag` well under `longest_lag()`. With few rows to spare, every criterion favors the longest lag.
 - Series that wander, or have a trend that the study leaves out, often fit with a root just under 1, which counts as stable. Their p-values and long-run effects aren't reliable, so allow for the trend, or fit their changes instead.
+- Roots that coincide, or nearly, move much further with rounding than one that stands alone, so they need more room to count as stable. For n of them, the nth root of 1e-7 is usually enough: two may be as large as 0.9997, four 0.98, and six 0.93. From about the nth root of 1e-12 on, they mostly count as unstable: that's 0.999999, 0.999 and 0.99. They need more room in long data, and in data that ends in a wild value, is far from zero, or has series that are nearly alike.
 - A prediction test is that of fitting with and without its causes, to about 14 digits, less those to which any series or input is explained by the other terms. So beside a wave that its own past explains to nine digits, F is right to about 1e-5 times 1 + F. Just short of being refused as redundant, it has one or two digits.
 - If a shock barely moves the series that measures it, its size is huge, and is mostly chance. Look at the size before the rest.
 - Forecast errors take the fitted equations as exact, so intervals from a short history are too narrow. Responses and shares have no error bands.
@@ -115,7 +116,7 @@ These rules hold whenever a call gives an answer. They don't promise that it giv
 - **Stability.** An unstable system should never get long-run effects. That's proved only as far as the roots that were found are right.
   - `is_stable()` is false exactly when one of the series × lag roots is larger than 0.99999999, or within `root_error` of 1.
   - `long_run`, of a model or a sized shock, fails with `:unstable` exactly when `is_stable()` is false. The model's failure holds the largest root.
-  - Finding the roots and estimating `root_error` are only tested, and **they can be wrong when several roots nearly coincide close to 1**. An unstable system can then pass as stable and get long-run effects. REVIEWS.md has examples, which were built for the purpose.
+  - Finding the roots and estimating `root_error` are only tested. That estimate allows for roots that nearly coincide: it reaches from the largest root to 1 if rounding could put any root on the unit circle.
 - **Error shares.** In every period, the shocks' shares of a series' error are each between 0 and 1. They add up to 1, give or take 1e-15 for each series.
 - **Sized shocks.** In a sized shock's own period, the measuring series' response and running total are exactly your amount. That number is your amount handed back, so it doesn't show that the shock was sized rightly. The size, and the numbers that follow from it, are only tested.
 - **Your data.** A fit uses every period from its lag or the longest delay on, whichever is greater. Each row holds that period's values and those of the `lag` periods before it, under the right names, however you list the series. The values are rescaled first. Choosing that scale, and turning the answers back into your units, are only tested.
@@ -131,6 +132,6 @@ These rules hold whenever a call gives an answer. They don't promise that it giv
 No call returns a NaN or an infinity. Results are checked on every call, and one that's too large fails with `:overflow`. What's proved is that no score, root, root error, constant, coefficient, trend, offset, test, forecast, interval, shock size, response, share or long-run result gets past those checks. Indexes are checked as the code runs too, and it isn't proved that a call never panics.
 
 ## What's only tested
-That the numbers are those of the least-squares fit is only tested. Equations, scores, the largest root, the product of the roots, F statistics, p-values, forecasts, responses, shares and long-run results are compared with a plain textbook version on generated systems, with and without a trend, seasons and inputs, and so are the inputs' effects and sized shocks. F statistics are also compared with exact fits in big integers, on waves, running totals and smoothed series that are regular to between 5 and 12 digits. Eigenvalues and probabilities are compared with values from mpmath.
+That the numbers are those of the least-squares fit is only tested. Equations, scores, the largest root, the product of the roots, F statistics, p-values, forecasts, responses, shares and long-run results are compared with a plain textbook version on generated systems, with and without a trend, seasons and inputs, and so are the inputs' effects and sized shocks. F statistics are also compared with exact fits in big integers, on waves, running totals and smoothed series that are regular to between 5 and 12 digits. So is the verdict on stability, on systems that are built to have up to eight roots close together near the unit circle. Eigenvalues and probabilities are compared with values from mpmath.
 
 Other tests follow the answers through changes of units, names, listing and order. They also cover both sides of the limits on stable roots and redundant series, systems on the edge of stability, overflows, series that are nearly alike, wild values, odd data, and how often intervals and F tests are right. That a program without a trend, seasons or inputs gets the answers that it did before is tested to the last digit, on one study. A sized shock only reads its model, which the compiler checks, and a test compares the model's answers before and after.

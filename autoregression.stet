@@ -9,7 +9,7 @@ part proofs/plans
 import math
 import sorted
 import ./numerics/distributions
-import ./numerics/eigenvalues
+import ./numerics/eigenvalues { Spectrum }
 import ./numerics/proportions { make_a_whole, shares_of }
 import ./numerics/triangle { Triangle, add_multiple }
 

@@ -58,9 +58,7 @@ fn Dynamics.feedback(self) -> List<List<F64>> {
   @transition[@known_count..].map(row => copy row[@known_count..])
 }
 
-fn Dynamics.root_moduli(self) -> List<F64> {
-  eigenvalues.moduli(@feedback()) else fail Problem.roots_not_found
-}
+fn Dynamics.roots(self) -> Spectrum { Spectrum.of(@feedback()) else fail Problem.roots_not_found }
 
 // Returns every series' fitted value in each period from `start` on, with no further shocks.
 fn Dynamics.project(self, start: State, periods: Size) -> List<List<F64>> {

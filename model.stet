@@ -48,14 +48,14 @@ pub fn Dataset.fit(self, lag: Size) -> Model fails Problem {
   dynamics = Dynamics.of(regression)
   past = @terms(lag).filter(term => term.delay > 0)
   recent = past.map(term => @scaled[term.series][@periods - term.delay])
+  roots = dynamics.roots()
+  subtracted = centers(@known, @scales, recent.size + @order.size)
   Model {
     order: @order,
     lag,
     rows: regression.rows,
-    root_moduli: dynamics.root_moduli(),
-    root_error: finite(
-      regression.root_error(centers(@known, @scales, recent.size), recent, dynamics)
-    ),
+    root_moduli: roots.moduli,
+    root_error: finite(regression.root_error(roots, subtracted, recent, dynamics)),
     scales: @scales,
     known: @known.since(@periods),
     regression,

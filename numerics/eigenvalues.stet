@@ -1,28 +1,38 @@
 // The sizes of a real matrix's eigenvalues, by Francis's double-shift QR iteration.
 
 import math
+import ./margin
 import ./triangle { add_multiple }
 
 // An eigenvalue usually splits off in two or three sweeps, and a repeated one in a few dozen.
 const max_sweeps = 1000
 const sweeps_between_nudges = 10
 
-// Returns the moduli of a square matrix's eigenvalues, largest first, or none if the iteration
-// overflows or doesn't converge. The matrix isn't balanced first, so its rows should be of similar
-// sizes.
-pub fn moduli(take rows: List<List<F64>>) -> List<F64>? {
+pub type Spectrum {
+  // The moduli of a matrix's eigenvalues, largest first.
+  pub readonly moduli: List<F64>,
+
+  // The angle of one eigenvalue from each complex pair.
+  angles: List<F64>,
+  hessenberg: List<List<F64>>,
+}
+
+// Finds a square matrix's eigenvalues, or returns none if the iteration overflows or doesn't
+// converge. The matrix isn't balanced first, so its rows should be of similar sizes.
+pub fn Spectrum.of(take rows: List<List<F64>>) -> Spectrum? {
   require rows.all(row => row.size == rows.size)
 
-  claim if result is some(sizes) { sizes.size == (old rows).size }
-  claim if result is some(sizes) {
-    every size in sizes { size.is_finite() and size <= sizes[0] }
+  claim if result is some(spectrum) { spectrum.moduli.size == (old rows).size }
+  claim if result is some(spectrum) {
+    every size in spectrum.moduli { size.is_finite() and size <= spectrum.moduli[0] }
   }
 
   length = math.sum_of(rows, row => math.dot(row, row)).sqrt()
   if not length.is_finite() { return none }
 
-  var matrix = Matrix { rows }, found = List<F64>()
+  var matrix = Matrix { rows }, found = List<F64>(), angles = List<F64>()
   matrix.reduce_to_hessenberg()
+  hessenberg = copy matrix.rows
   while found.size < matrix.rows.size {
     decreases matrix.rows.size - found.size
 
@@ -32,12 +42,17 @@ pub fn moduli(take rows: List<List<F64>>) -> List<F64>? {
       found.push(matrix.rows[start][start].abs())
     } else {
       found.extend(matrix.corner_moduli(start))
+      (middle, spread) = matrix.corner(start)
+      if spread < 0.0 { angles.push((-spread).sqrt().atan2(middle)) }
     }
   }
 
   if not found.all(modulus => modulus.is_finite()) { return none }
-  found.sorted_by(modulus => -modulus)
+  Spectrum { moduli: found.sorted_by(modulus => -modulus), angles, hessenberg }
 }
+
+// Estimates the least change to the matrix that would put an eigenvalue on the unit circle.
+pub fn Spectrum.margin(self) -> F64 { margin.to_unit_circle(@hessenberg, @angles) }
 
 type Matrix { rows: List<List<F64>> }
 

@@ -1,7 +1,7 @@
 import random
 
 fn expect_moduli(rows: List<List<F64>>, expected: [F64], tolerance: F64 = 1e-12) {
-  actual = moduli(rows) else panic("it didn't converge")
+  actual = Spectrum.of(rows)?.moduli else panic("it didn't converge")
   expect actual.size == expected.size
   for at, modulus in actual { expect modulus.is_near(expected[at], tolerance) }
 }
@@ -19,7 +19,7 @@ test "small and empty matrices" {
   expect_moduli([[1.0, 2.0], [2.0, 1.0]], [3.0, 1.0])
   expect_moduli([[3.0, -4.0], [4.0, 3.0]], [5.0, 5.0])
   expect_moduli(List.filled(3, List.filled(3, 0.0)), [0.0, 0.0, 0.0])
-  expect moduli([[F64.nan()]]) is none
+  expect Spectrum.of([[F64.nan()]]) is none
 }
 
 test "it agrees with mpmath on a dense matrix" {
@@ -86,5 +86,6 @@ test "eigenvalues that were hidden by rotations are recovered" (seed: u64, size_
 }
 
 test "it converges on matrices of -1, 0 and 1" (entries: [[u8; 5]; 5]) {
-  expect moduli(entries.map(row => row.map(entry => F64((Int(entry) + 1) % 3 - 1)))) is not none
+  expect Spectrum.of(entries.map(row => row.map(entry => F64((Int(entry) + 1) % 3 - 1))))
+    is not none
 }
