@@ -1,7 +1,9 @@
 // A value that's too wild to fit is named, and isn't taken for a series that follows exactly.
 import autoregression { Dataset, Input, Problem, Series }
-import ./samples { expect_rounded }
+import math { pi }
+import ./samples { dataset_of, expect_rounded, growing, noise }
 import ./shop { orders, prices }
+import ./studies { Study, named }
 
 fn floats(values: [Int]) -> List<F64> { values.map(value => F64(value)) }
 
@@ -22,16 +24,16 @@ fn shop_with(charged: [F64], inputs: [Input] = []) -> Dataset {
   Dataset(series, ["orders", "prices"], inputs: inputs)
 }
 
-fn expect_named(problem: Problem, name: Str, period: Int) {
-  expect "{problem}".starts_with("{name} has a wild value in period {period},")
+fn is_about(problem: Problem, name: Str, period: Int) -> Bool {
+  "{problem}".starts_with("{name} has a wild value in period {period},")
 }
 
 // Expects a fit and a comparison of lags to be refused for this value.
 fn expect_wild(dataset: Dataset, lag: Size, name: Str, period: Int) {
   expect dataset.fit(lag) fails _
   expect dataset.compare_lags(lag) fails _
-  _ = dataset.fit(lag) catch e { expect_named(e, name, period) }
-  _ = dataset.compare_lags(lag) catch e { expect_named(e, name, period) }
+  _ = dataset.fit(lag) catch e { expect is_about(e, name, period) }
+  _ = dataset.compare_lags(lag) catch e { expect is_about(e, name, period) }
 }
 
 test "a wild price near either end is named, and one in the middle is fitted" {
@@ -51,4 +53,82 @@ test "a wild price that no row uses is named, if it's too wild to fit" {
 test "a wild input is named" {
   inputs = [Input { name: "promo", values: marked(promo(), 0, 1e20), delay: 1 }]
   expect_wild(shop_with(floats(prices), inputs), 1, "promo", 0)
+}
+
+type Offset = Int where 0 <= it <= 4
+type Place = from_start(Offset) | middle(Offset) | from_end(Offset)
+
+fn Place.period(self, periods: Size) -> Int {
+  match self {
+    :from_start(offset) => Int(offset)
+    :middle(offset) => periods / 2 + offset
+    :from_end(offset) => periods - 1 - offset
+  }
+}
+
+type Digits = Int where 9 <= it <= 308
+
+// Every series and input is noisy, so none of them follows from anything.
+test "whichever series and inputs hold a mark, and wherever, it's fitted or a mark is named" (
+  study: Study,
+  places: [Place; 2],
+  is_marked: [Bool; 5],
+  digits: Digits,
+  is_negative: Bool,
+) {
+  mark = F64(10).powi(digits) * if is_negative { -1.0 } else { 1.0 }
+  periods = places[..].map(place => place.period(study.periods()))
+  var columns = study.columns(), inputs = study.inputs(), names = List<Text>()
+  for at, edit values in columns {
+    if not is_marked[at] { continue }
+    for period in periods { values[period] = mark }
+    names.push("s{at}")
+  }
+
+  for at, edit input in inputs {
+    if not is_marked[3 + at] { continue }
+    for period in periods { input.values[period] = mark }
+    names.push(input.name)
+  }
+
+  _ = study.dataset_from(columns, inputs).fit(study.sample.lag) catch e {
+    expect names.any(name => periods.any(period => is_about(e, name, period)))
+    return
+  }
+}
+
+test "the value that's named is the one in the way, and not the wildest" {
+  harmless = marked(noise(1, 30), 15, 1e30)
+  expect_wild(dataset_of([harmless, marked(noise(2, 30), 0, 1e15)]), 1, "s1", 0)
+  expect_wild(dataset_of([marked(marked(noise(1, 30), 0, 1e15), 1, 1e20)]), 2, "s0", 1)
+}
+
+test "a value is wild from a million times as far out as the rest" {
+  // The trend explains this series to eight digits, so a lesser value is enough to get it refused.
+  line = List.filled_by(31, at => F64(at - 15) / 15.0 + 1e-8 * noise(1, 31)[at])
+  datasets = [9e5, 1.2e6].map(mark => Dataset(named([marked(line, 0, mark)]), ["s0"], trend: true))
+  expect datasets[0].fit(1) fails :redundant_series("s0")
+  expect_wild(datasets[1], 1, "s0", 0)
+}
+
+test "a series that does follow exactly is refused for that, with or without a wild value" (
+  seed: u64,
+  place: Place,
+  digits: Digits,
+) {
+  wild = marked(noise(seed, 30), place.period(30), F64(10).powi(digits))
+  (other, third) = (noise(seed +% 1, 30), noise(seed +% 2, 30))
+  total = List.filled_by(30, at => wild[at] + other[at])
+  expect dataset_of([wild, other, total]).fit(0) fails :redundant_series("s2")
+  expect dataset_of([wild, third, third]).fit(0) fails :redundant_series("s2")
+  expect dataset_of([[F64(10).powi(digits)] + List.filled(20, 1.0)]).fit(1) fails :redundant_series(
+    "s0"
+  )
+}
+
+test "steady growth has no wild value, and nor has a wave that's half rounding dust" {
+  expect dataset_of([growing(1, 100, each(1.5, 1e3))]).fit(1) fails :redundant_series("s0")
+  wave = Input { name: "wave", values: List.filled_by(40, at => (F64(at) * pi / 2.0).sin()) }
+  dataset = Dataset(named([noise(1, 40)]), ["s0"], seasons: 4, inputs: [wave])
+  expect dataset.fit(1) fails :redundant_input("wave")
 }
