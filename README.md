@@ -95,7 +95,9 @@ The shock has to move the measuring series at once. One that's earlier in the or
 | `model.error_shares(periods)` | `.path(shock, series)` is that shock's share of the series' forecast error variance, starting one period ahead. |
 | `model.long_run()` | `.effect(shock, series)` and `.input_effect(input, series)` are the total responses. `.mean(series)` is where forecasts end up, and with a trend, seasons or inputs it fails with `:no_single_level`. `long_run` fails with `:unstable` if the system doesn't settle down, or rounding leaves that in doubt. |
 
-A call that can't answer fails with a `Problem`, such as a missing value, a lag that's too long, a series or an input that follows exactly from the others, or a plan that doesn't fit. Give a `match` on it an `else` arm, as it can gain cases. A negative lag, delay or number of periods, a cycle of fewer than 2 seasons, or an interval's coverage that isn't strictly between 0 and 1, is outside its parameter's type, and panics.
+A call that can't answer fails with a `Problem`, such as a missing value, a lag that's too long, a series or an input that follows exactly from the others, a wild value, or a plan that doesn't fit. Give a `match` on it an `else` arm, as it can gain cases. A negative lag, delay or number of periods, a cycle of fewer than 2 seasons, or an interval's coverage that isn't strictly between 0 and 1, is outside its parameter's type, and panics.
+
+A wild value, such as 1e20 for a missing price, is fitted like any other where it can be. But from about 1e13 times the other values' spread, it can leave them no digits: near either end of the data, in a period that no row uses, or in the same period as another's. The fit or comparison then fails with `:wild_value`, which names the series or input and the period. Values count as wild if they're over a million times as far from the median as all the rest, and are at most a fifth of the periods, rounded up. The rest have to vary, by at least 1e-320 of the wild value.
 
 ## Reading the results
 - Keep `max_lag` well under `longest_lag()`. With few rows to spare, every criterion favors the longest lag.
@@ -122,7 +124,7 @@ These rules hold whenever a call gives an answer. They don't promise that it giv
 - **Your data.** A fit uses every period from its lag or the longest delay on, whichever is greater. Each row holds that period's values and those of the `lag` periods before it, under the right names, however you list the series. The values are rescaled first. Choosing that scale, and turning the answers back into your units, are only tested.
 - **Trend, seasons and inputs.** Each row also holds the constant, the trend, seasons and delayed inputs that you asked for, and nothing else. A study with a trend, seasons or inputs never gets a long-run level.
 - **Plans.** Changing a plan from some period on leaves the earlier forecasts, and all the standard errors, exactly as they were. But if the change makes any period of a path overflow, none of that path can be read.
-- **Refusals.** These four are proved. Other refusals are only tested, such as of a redundant series or input, a forecast with no plan, or a measuring series that the shock doesn't move. So are the reasons that `Dataset` and `forecast_with` give.
+- **Refusals.** These four are proved. Other refusals are only tested, such as of a redundant series or input, a wild value, a forecast with no plan, or a measuring series that the shock doesn't move. So are the reasons that `Dataset` and `forecast_with` give.
   - `fit` and `compare_lags` fail with `:lag_too_long` exactly when their lag leaves too few rows. They need one for each coefficient of an equation, and one more for each series.
   - `Dataset` succeeds exactly when all of these hold: there's at least one series; the series and inputs have different names and equal lengths; each is finite and not constant; the order names each series once and nothing else; and there are enough rows for lag 0.
   - `forecast_with` succeeds exactly when the plan names each input once and nothing else, with one finite value for each period.

@@ -2,7 +2,7 @@
 
 pub module
 
-part dataset, known, regression, lags, model, dynamics
+part dataset, known, regression, wild, lags, model, dynamics
 part stability, responses, sized, effects, forecast, prediction
 part proofs/plans
 
@@ -27,6 +27,7 @@ pub type Problem =
   | lag_too_long(LagLimit)
   | redundant_series(Text)
   | redundant_input(Text)
+  | wild_value(Observation)
   | missing_from_plan(Text)
   | wrong_plan_length(PlanLength)
   | nothing_to_test
@@ -67,6 +68,8 @@ Problem is Shown {
       :redundant_series(name) => "{name} follows exactly from the other series or from the past"
       :redundant_input(name) =>
         "on the rows used, {name} follows exactly from the constant, trend, seasons or inputs"
+      :wild_value(at) =>
+        "{at.series} has a wild value in period {at.period}, too far from its others to fit"
       :missing_from_plan(name) => "the plan leaves out {name}"
       :wrong_plan_length(plan) => "the plan for {plan.input} needs {plan.periods.with_noun("value", "values")}, and has {plan.values}"
       :nothing_to_test => "a test needs at least one cause, and a lag of at least 1"

@@ -135,18 +135,26 @@ fn Dataset.terms(self, lag: Size) -> List<Term> {
 // Refuses a term that the ones before it explain so well that what's left could be rounding. Its
 // weights, or its shock, would mean nothing.
 fn Dataset.refuse_redundant(self, terms: [Term], triangle: Triangle, rows: Rows) {
-  magnitudes = centers(@known, @scales, terms.size).map(center => center.abs() + 2.0)
-  for at, magnified in magnifications(triangle, magnitudes) {
-    if magnified * rounding * F64(rows.count).sqrt() < 1.0 { continue }
-    column = at + 1
-    if column >= @known.terms.size {
-      fail Problem.redundant_series(@order[terms[column - @known.terms.size].series])
-    }
+  proved require rows.first <= @periods and @can_reach(terms, rows.first)
 
-    // With a row for each coefficient, the trend and the seasons can always be told apart.
-    :input(input, _) = @known.terms[column] else panic("only inputs and series can be redundant")
-    fail Problem.redundant_input(@known.inputs[input].name)
+  column = first_redundant(triangle, centers(@known, @scales, terms.size), rows) else return
+  if @wild_cause(terms, triangle, rows, column) is some(at) { fail Problem.wild_value(at) }
+  if column >= @known.terms.size {
+    fail Problem.redundant_series(@order[terms[column - @known.terms.size].series])
   }
+
+  // With a row for each coefficient, the trend and the seasons can always be told apart.
+  :input(input, _) = @known.terms[column] else panic("only inputs and series can be redundant")
+  fail Problem.redundant_input(@known.inputs[input].name)
+}
+
+// Returns the first such column. `subtracted` has the center of each one after the constant.
+fn first_redundant(triangle: Triangle, subtracted: [F64], rows: Rows) -> Size? {
+  for at, magnified in magnifications(triangle, subtracted.map(center => center.abs() + 2.0)) {
+    if not (magnified * rounding * F64(rows.count).sqrt() < 1.0) { return at + 1 }
+  }
+
+  none
 }
 
 // Returns what was subtracted from each column after the constant, as far as the first `count` that

@@ -83,7 +83,7 @@ test "odd data is fitted soundly, or refused" (
   }
 
   model = dataset.fit(lag) catch e {
-    expect e is :redundant_series(_)
+    expect e is :redundant_series(_) | :wild_value(_)
     return
   }
 
@@ -104,7 +104,7 @@ test "odd data with known terms is fitted soundly, or refused" (
   input = Input { name: "x", values: columns[2], delay }
   cycle = seasons.map(count => Cycle(count))
   model = Dataset(named(columns[..2]), ["s0", "s1"], has_trend, cycle, [input]).fit(lag) catch e {
-    expect e is :constant_series(_) | :redundant_series(_) | :redundant_input("x")
+    expect e is :constant_series(_) | :redundant_series(_) | :redundant_input("x") | :wild_value(_)
     return
   }
 
