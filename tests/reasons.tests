@@ -1,0 +1,34 @@
+// A refusal for following exactly has to name whatever may explain the series.
+import autoregression { Cycle, Dataset, Input, Problem, Series }
+import ./shop { orders, prices }
+
+fn shop_with(
+  charged: [Int],
+  trend: Bool = false,
+  seasons: Cycle? = none,
+  inputs: [Input] = [],
+) -> Dataset {
+  series = [
+    Series { name: "orders", values: orders.map(value => F64(value)) },
+    Series { name: "prices", values: charged.map(value => F64(value)) },
+  ]
+
+  Dataset(series, ["orders", "prices"], trend, seasons, inputs)
+}
+
+// Expects prices to be refused as redundant, in a message that has all these words.
+fn expect_reason(dataset: Dataset, lag: Size, words: [Str]) {
+  expect dataset.fit(lag) fails :redundant_series("prices")
+  _ = dataset.fit(lag) catch e {
+    expect "{e}".starts_with("prices follows exactly from ")
+    for word in words { expect "{e}".contains(word) }
+  }
+}
+
+test "prices that the seasons, the trend or an input explain are refused with those in the reason" {
+  words = ["trend", "seasons", "inputs"]
+  expect_reason(shop_with(List.filled_by(22, at => [20, 21, 23, 24][at % 4]), seasons: 4), 0, words)
+  expect_reason(shop_with(List.filled_by(22, at => 20 + at), trend: true), 0, words)
+  list = Input { name: "list", values: prices.map(value => F64(value)) }
+  expect_reason(shop_with(prices, inputs: [list]), 1, words)
+}
