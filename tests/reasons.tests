@@ -32,3 +32,28 @@ test "prices that the seasons, the trend or an input explain are refused with th
   list = Input { name: "list", values: prices.map(value => F64(value)) }
   expect_reason(shop_with(prices, inputs: [list]), 1, words)
 }
+
+// Every kind of term that an equation can have, and the message's word for it.
+table Term | word: Str {
+  constant | "constant"
+  trend    | "trend"
+  seasons  | "seasons"
+  input    | "inputs"
+  series   | "other series"
+  past     | "past"
+}
+
+test "whichever kind of term explains a series, the reason names it" {
+  term = each(Term.all)
+  charged = List.filled_by(22, at => match term {
+    :constant => if at == 0 { 5 } else { 1 }
+    :trend => 20 + at
+    :seasons => 20 + at % 4
+    :input => prices[at]
+    :series => 2 * orders[at]
+    :past => orders[max(at - 1, 0)]
+  })
+
+  list = Input { name: "list", values: prices.map(value => F64(value)) }
+  expect_reason(shop_with(charged, trend: true, seasons: 4, inputs: [list]), 1, [term.word])
+}
