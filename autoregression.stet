@@ -65,7 +65,7 @@ Problem is Shown {
       :constant_series(name) => "{name} never changes"
       :too_few_periods(short) => "{short.needed} periods are needed, and there are {short.periods}"
       :lag_too_long(limit) => "lag {limit.lag} is too long, as the data allows {limit.longest}"
-      :redundant_series(name) => "{name} follows exactly from the other series or from the past"
+      :redundant_series(name) => "{name} follows exactly from the other series, the past, the constant, the trend, the seasons or the inputs"
       :redundant_input(name) =>
         "on the rows used, {name} follows exactly from the constant, trend, seasons or inputs"
       :wild_value(at) =>
