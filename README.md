@@ -103,6 +103,7 @@ A wild value, such as 1e20 for a missing price, is fitted like any other where i
 - Keep `max_lag` well under `longest_lag()`. With few rows to spare, every criterion favors the longest lag.
 - Series that wander, or have a trend that the study leaves out, often fit with a root just under 1, which counts as stable. Their p-values and long-run effects aren't reliable, so allow for the trend, or fit their changes instead.
 - Roots that coincide, or nearly, move much further with rounding than one that stands alone, so they need more room to count as stable. For n of them, the nth root of 1e-7 is usually enough: two may be as large as 0.9997, four 0.98, and six 0.93. From about the nth root of 1e-12 on, they mostly count as unstable: that's 0.999999, 0.999 and 0.99. They need more room in long data, and in data that ends in a wild value, is far from zero, or has series that are nearly alike.
+- The size of a root that repeats many times may be beyond settling. One that's repeated n times can be off by about the nth root of 1e-16, so at lag 168, a root of 0 can be reported as 0.8. Small roots can also be far off when a smooth input explains a series to eight digits or more. Don't rely on `root_moduli` then, or on the size in an `:unstable` refusal, and don't read `root_error` as their error bar, since it only says whether a root could reach 1. You can still trust `is_stable()` when it's true, and the weights, tests, forecasts, responses, shares and long-run results, none of which is worked out from the roots.
 - A prediction test is that of fitting with and without its causes, to about 14 digits, less those to which any series or input is explained by the other terms. So beside a wave that its own past explains to nine digits, F is right to about 1e-5 times 1 + F. Just short of being refused as redundant, it has one or two digits.
 - If a shock barely moves the series that measures it, its size is huge, and is mostly chance. Look at the size before the rest.
 - Forecast errors take the fitted equations as exact, so intervals from a short history are too narrow. Responses and shares have no error bands.

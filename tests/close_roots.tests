@@ -192,3 +192,19 @@ test "a series that closely follows a smooth input has a long run just when it's
   model = Dataset(named(columns), ["s0", "s1"], inputs: inputs).fit(2)
   expect model.is_stable() == (exact.growth_rate(columns, 2, [tide]) < 1.0)
 }
+
+// Every weight and root is exactly 0, and the roots are found to be as large as about 0.8.
+test "a root that's repeated too often to find its size spoils no other answer" {
+  values = List.filled_by(840, at => if at == 173 { 1.0 } else if at == 504 { -1.0 } else { 0.0 })
+  model = dataset_of([values]).fit(168)
+  expect model.is_stable()
+  expect_rounded(
+    [model.long_run().effect("s0", "s0"), model.long_run().mean("s0")],
+    [0.063057, 0.0],
+  )
+  zeros = model.coefficients("s0", "s0")
+    + model.responses(400).path("s0", "s0")[1..]
+    + model.forecast(400).path("s0").map(each => each.mean)
+    + [model.test_prediction(["s0"], "s0").statistic]
+  expect zeros.all(value => value.abs() < 1e-14)
+}
