@@ -36,7 +36,7 @@ Rules 1 to 6 hold with a trend, seasons and inputs too, and for sized shocks. Th
 - Missing values aren't filled in or skipped, and a constant series is refused.
 - A series is refused as redundant if the others, the past, the trend, seasons and inputs explain it to about 13 digits of the values involved. The one that's named is the first that the terms before it explain, and the message lists every kind of term without saying which.
 - An input is refused in the same way if, at any of its delays, the constant, trend, seasons, earlier-listed inputs and its own shorter delays explain it on the rows used. One that never changes at all is refused by `Dataset`.
-- Either refusal gives way to that of a wild value, unless the same term is still the first to be redundant once the rows with wild values are shrunk to an ordinary size. Of the series and inputs that have wild values, the one that's named weighs most in the explanation. Its period is that of its furthest value from the median, or the first of those that tie.
+- Either refusal gives way to that of a wild value, unless the same term is still the first to be redundant once the rows with wild values are shrunk to an ordinary size, and there are enough other rows to tell. Of the series and inputs that have wild values, the one that's named weighs most in the explanation. Its period is that of its furthest value from the median, or the first of those that tie.
 - A plan may list its inputs in any order, each once. Its periods are numbered on from the data's, so after 22 periods its first value is in period 22.
 - `forecast` can't fail, so if the model has inputs, it's reading that forecast that's refused for want of a plan. That holds even for no periods.
 - Names are compared exactly, including their case.

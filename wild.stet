@@ -49,8 +49,8 @@ fn Dataset.wild_cause(
   units = wilds.map(wild => wild?.reach else 1.0)
   subtracted = centers(@known, @scales, terms.size)
   tamed_centers = List.filled_by(column, at => subtracted[at] / units[at + 1])
-  if first_redundant(@factor_tamed(terms, rows.first, units), tamed_centers, rows) == column {
-    return none
+  if @factor_tamed(terms, rows.first, units) is some(tamed) {
+    if first_redundant(tamed, tamed_centers, rows) == column { return none }
   }
 
   wilds[suspect]?.wildest
@@ -58,10 +58,12 @@ fn Dataset.wild_cause(
 
 // Returns the triangle of the first few columns, in these units. Each row is shrunk until none of
 // its values is over 1. That takes away a wild value's sway, and leaves what's exact still exact.
-fn Dataset.factor_tamed(self, terms: [Term], first: Size, units: [F64]) -> Triangle {
+//
+// Shrunk rows can be alike, so it's none if the others are too few to tell the columns apart.
+fn Dataset.factor_tamed(self, terms: [Term], first: Size, units: [F64]) -> Triangle? {
   proved require first <= @periods and @can_reach(terms, first)
 
-  var triangle = Triangle(units.size)
+  var triangle = Triangle(units.size), tame_rows = 0
   for start in first..@periods by block_rows {
     var block = @block(terms, start, min(start + block_rows, @periods))
     block.truncate(units.size)
@@ -69,10 +71,12 @@ fn Dataset.factor_tamed(self, terms: [Term], first: Size, units: [F64]) -> Trian
       var share = 1.0
       for at, unit in units { share = min(share, unit / block[at][row].abs()) }
       for at, unit in units { block[at][row] = block[at][row] * share / unit }
+      if share > 1.0 / wild_ratio { tame_rows += 1 }
     }
 
     triangle.absorb(block)
   }
 
+  if tame_rows < units.size { return none }
   triangle
 }

@@ -1,7 +1,7 @@
 // A value that's too wild to fit is named, and isn't taken for a series that follows exactly.
 import autoregression { Dataset, Input, Problem, Series }
 import math { pi }
-import ./samples { dataset_of, expect_rounded, growing, noise }
+import ./samples { Sample, dataset_of, expect_rounded, growing, noise }
 import ./shop { orders, prices }
 import ./studies { Study, named }
 
@@ -68,16 +68,9 @@ fn Place.period(self, periods: Size) -> Int {
 
 type Digits = Int where 9 <= it <= 308
 
-// Every series and input is noisy, so none of them follows from anything.
-test "whichever series and inputs hold a mark, and wherever, it's fitted or a mark is named" (
-  study: Study,
-  places: [Place; 2],
-  is_marked: [Bool; 5],
-  digits: Digits,
-  is_negative: Bool,
-) {
-  mark = F64(10).powi(digits) * if is_negative { -1.0 } else { 1.0 }
-  periods = places[..].map(place => place.period(study.periods()))
+// Every series and input of a study is noisy, so none of them follows from anything. `is_marked`
+// is about three series and then two inputs.
+fn expect_fitted_or_named(study: Study, periods: [Int], is_marked: [Bool; 5], mark: F64) {
   var columns = study.columns(), inputs = study.inputs(), names = List<Text>()
   for at, edit values in columns {
     if not is_marked[at] { continue }
@@ -95,6 +88,24 @@ test "whichever series and inputs hold a mark, and wherever, it's fitted or a ma
     expect names.any(name => periods.any(period => is_about(e, name, period)))
     return
   }
+}
+
+test "whichever series and inputs hold a mark, and wherever, it's fitted or a mark is named" (
+  study: Study,
+  places: [Place; 2],
+  is_marked: [Bool; 5],
+  digits: Digits,
+  is_negative: Bool,
+) {
+  mark = F64(10).powi(digits) * if is_negative { -1.0 } else { 1.0 }
+  periods = places[..].map(place => place.period(study.periods()))
+  expect_fitted_or_named(study, periods, is_marked, mark)
+}
+
+test "marks that leave too few other rows to tell the terms apart are named" {
+  sample = Sample { seed: 15, series_count: 3, lag: 3, extra_periods: 0 }
+  study = Study { sample, has_trend: true, seasons: 3, delays: [some(3), some(3)] }
+  expect_fitted_or_named(study, [3, 18], is_marked: [false, false, true, true, true], mark: 1e12)
 }
 
 test "the value that's named is the one in the way, and not the wildest" {
