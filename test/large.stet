@@ -138,6 +138,18 @@ fn refuse_a_holiday(periods: Size) {
   fail Wrong { what: "the holiday" }
 }
 
+// However long the series, a mark for a missing last value is what's named.
+fn refuse_a_mark(periods: Size) {
+  var series = ring(2, periods)
+  series[1].values[periods - 1] = 1e20
+  _ = Dataset(series, ["s0", "s1"]).fit(2) catch :wild_value(at) {
+    check(at.series == "s1" and at.period == periods - 1, "the mark's place")
+    return
+  }
+
+  fail Wrong { what: "the mark" }
+}
+
 fn main() {
   study(count: 5, periods: 1_000_000, lag: 8)
   study(count: 40, periods: 10_000, lag: 12)
@@ -146,4 +158,5 @@ fn main() {
   refuse_a_total(periods: 1_000_000)
   refuse_an_unmoved_measure(periods: 1_000_000)
   refuse_a_holiday(periods: 1_000_000)
+  refuse_a_mark(periods: 1_000_000)
 }
