@@ -15,7 +15,7 @@ None.
 9. In a sized shock's own period, the measuring series moves by exactly my amount.
 10. Every other answer stays the same, however many sized shocks I ask for.
 
-Rules 1 to 6 hold with a trend, seasons and inputs too, and for sized shocks. The reasons for a refusal may grow, even though a program that lists every reason then needs a catch-all. That's no breach of rule 8.
+Rules 1 to 6 hold with a trend, seasons and inputs too, and for sized shocks. The reasons for a refusal may grow, even though a program that lists every reason then needs a catch-all. That's no breach of rule 8. Nor is correcting a wrong test or verdict on stability, along with the last digits of tests, `root_error` and the words of a refusal.
 
 ## Other rules
 - A system is stable if no root is larger than 0.99999999 or within `root_error` of 1, so that rounding doesn't pass off a root of 1. That error is far under 1e-8 for ordinary data. It's about 1e-4 for series that agree to nine digits or that a trend, seasons or inputs explain that closely, and 1e-6 for one that's a billion standard deviations from zero. It's larger where roots nearly coincide near the unit circle, up to 1. A system that's in doubt counts as unstable.
@@ -36,7 +36,7 @@ Rules 1 to 6 hold with a trend, seasons and inputs too, and for sized shocks. Th
 - Missing values aren't filled in or skipped, and a constant series is refused.
 - A series is refused as redundant if the others, the past, the trend, seasons and inputs explain it to about 13 digits of the values involved. The one that's named is the first that the terms before it explain, and the message lists every kind of term without saying which.
 - An input is refused in the same way if, at any of its delays, the constant, trend, seasons, earlier-listed inputs and its own shorter delays explain it on the rows used. One that never changes at all is refused by `Dataset`.
-- Either refusal gives way to that of a wild value, unless the same term is still the first to be redundant once the rows with wild values are shrunk to an ordinary size, and there are enough other rows to tell. Of the series and inputs that have wild values, the one that's named weighs most in the explanation. Its period is that of its furthest value from the median, or the first of those that tie.
+- A refusal as redundant gives way to that of a wild value, unless the same term is still the first to be redundant once the rows with wild values are shrunk to an ordinary size, and there are enough other rows to tell. Of the series and inputs that have wild values, the one that's named weighs most in the explanation. Its period is that of its furthest value from the median, or the first of those that tie.
 - A plan may list its inputs in any order, each once. Its periods are numbered on from the data's, so after 22 periods its first value is in period 22.
 - `forecast` can't fail, so if the model has inputs, it's reading that forecast that's refused for want of a plan. That holds even for no periods.
 - Names are compared exactly, including their case.

@@ -1,4 +1,5 @@
 # Reviews
+Both bugs below have since been fixed, and the owner has settled every question. README.md and NOTES.md say what holds today.
 
 ## 2027-01-09, at 2355034
 One bug was found. It took data that was built for the purpose.
