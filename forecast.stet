@@ -111,7 +111,7 @@ fn KnownInput.planned(self, plan: [Series], first: Int, periods: Size) -> List<F
 
 // `coming` has each input's scaled values for those periods.
 fn Model.forecast_from(self, coming: [List<F64>], periods: Size) -> Forecast {
-  // `drive` would do for both, but it rounds differently, and rule 8 in NOTES.md keeps the digits.
+  // `drive` would do for both, but it rounds differently, which would move the last digits.
   means = if @known.is_only_constant() {
     @dynamics.project(@regression.state_after(@recent), periods)
   } else {

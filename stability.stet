@@ -135,7 +135,7 @@ fn length_of(values: [F64]) -> F64 { math.dot(values, values).sqrt() }
 
 // Whether the effects of every shock die away. It's false if rounding leaves that in doubt.
 pub fn Model.is_stable(self) -> Bool {
-  // This is the limit in NOTES.md. It's written out so that the claim doesn't move with the code.
+  // This is the limit in README.md. It's written out so that the claim doesn't move with the code.
   claim result
     == every modulus in @root_moduli { modulus <= 0.99999999 and modulus + @root_error < 1.0 }
 
