@@ -1,20 +1,6 @@
 // A refusal for following exactly has to name whatever may explain the series.
-import autoregression { Cycle, Dataset, Input, Problem, Series }
-import ./shop { orders, prices }
-
-fn shop_with(
-  charged: [Int],
-  trend: Bool = false,
-  seasons: Cycle? = none,
-  inputs: [Input] = [],
-) -> Dataset {
-  series = [
-    Series { name: "orders", values: orders.map(value => F64(value)) },
-    Series { name: "prices", values: charged.map(value => F64(value)) },
-  ]
-
-  Dataset(series, ["orders", "prices"], trend, seasons, inputs)
-}
+import autoregression { Dataset, Input }
+import ./shops { full_shop, orders, prices, shop }
 
 // Expects prices to be refused as redundant, in a message that has all these words.
 fn expect_reason(dataset: Dataset, lag: Size, words: [Str]) {
@@ -27,10 +13,14 @@ fn expect_reason(dataset: Dataset, lag: Size, words: [Str]) {
 
 test "prices that the seasons, the trend or an input explain are refused with those in the reason" {
   words = ["trend", "seasons", "inputs"]
-  expect_reason(shop_with(List.filled_by(22, at => [20, 21, 23, 24][at % 4]), seasons: 4), 0, words)
-  expect_reason(shop_with(List.filled_by(22, at => 20 + at), trend: true), 0, words)
-  list = Input { name: "list", values: prices.map(value => F64(value)) }
-  expect_reason(shop_with(prices, inputs: [list]), 1, words)
+  expect_reason(
+    shop(List.filled_by(22, at => [20.0, 21.0, 23.0, 24.0][at % 4]), seasons: 4),
+    0,
+    words,
+  )
+  expect_reason(shop(List.filled_by(22, at => F64(20 + at)), trend: true), 0, words)
+  list = Input { name: "list", values: prices }
+  expect_reason(shop(inputs: [list]), 1, words)
 }
 
 // Every kind of term that an equation can have, and the message's word for it.
@@ -46,14 +36,14 @@ table Term | word: Str {
 test "whichever kind of term explains a series, the reason names it" {
   term = each(Term.all)
   charged = List.filled_by(22, at => match term {
-    :constant => if at == 0 { 5 } else { 1 }
-    :trend => 20 + at
-    :seasons => 20 + at % 4
+    :constant => if at == 0 { 5.0 } else { 1.0 }
+    :trend => F64(20 + at)
+    :seasons => F64(20 + at % 4)
     :input => prices[at]
-    :series => 2 * orders[at]
+    :series => 2.0 * orders[at]
     :past => orders[max(at - 1, 0)]
   })
 
-  list = Input { name: "list", values: prices.map(value => F64(value)) }
-  expect_reason(shop_with(charged, trend: true, seasons: 4, inputs: [list]), 1, [term.word])
+  list = Input { name: "list", values: prices }
+  expect_reason(full_shop(charged, inputs: [list]), 1, [term.word])
 }

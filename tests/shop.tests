@@ -1,37 +1,10 @@
-// The owner's cases, on a shop that has a trend, four seasons and a promotion.
-import autoregression {
-  Dataset, Input, LagLimit, Measure, Observation, PlanLength, PredictionTest, Rows, Series,
-}
+// The owner's cases, on the shop.
+import autoregression { LagLimit, Measure, Observation, PlanLength, PredictionTest, Rows }
 import ./samples { expect_rounded }
-
-pub const orders = [
-  50, 57, 60, 60, 49, 53, 65, 62, 53, 62, 55, 71, 52, 60, 62, 67, 63, 58, 64, 78, 56, 64,
-]
-
-pub const prices = [
-  20, 21, 23, 24, 22, 21, 22, 26, 25, 22, 24, 23, 27, 24, 25, 26, 26, 28, 25, 27, 30, 26,
-]
-
-// The input is 1 in these periods, and otherwise 0.
-fn marker(name: Str, periods: [Int], delay: Size = 0) -> Input {
-  Input { name, values: List.filled_by(22, at => if periods.has(at) { 1.0 } else { 0.0 }), delay }
-}
-
-fn shop(delay: Size = 1, others: [Input] = [], price_factor: Int = 1) -> Dataset {
-  Dataset(
-    [
-      Series { name: "orders", values: orders.map(value => F64(value)) },
-      Series { name: "prices", values: prices.map(value => F64(value * price_factor)) },
-    ],
-    order: ["orders", "prices"],
-    trend: true,
-    seasons: 4,
-    inputs: [marker("promo", [2, 6, 9, 11, 16, 19, 21], delay)] + others,
-  )
-}
+import ./shops { event, full_shop, prices, promo, promo_plan }
 
 test "the shop's equation of orders" {
-  model = shop().fit(1)
+  model = full_shop().fit(1)
   expect model.rows == Rows { first: 1, count: 21 }
   expect_rounded([model.constant("orders"), model.trend("orders")], [55.349252, 0.578238])
   expect_rounded(model.season_offsets("orders"), [0.0, 4.373628, 5.727551, 12.447804])
@@ -48,7 +21,7 @@ fn expect_test(test: PredictionTest, cause: Str, statistic: F64, degrees: Int) {
 }
 
 test "what helps predict the shop's orders" {
-  model = shop().fit(1)
+  model = full_shop().fit(1)
   expect_test(model.test_prediction(["promo"], "orders"), "promo", 16.783076, degrees: 2)
   expect_test(model.test_trend("orders"), "trend", 7.326825, degrees: 1)
   expect_test(model.test_seasons("orders"), "seasons", 26.432048, degrees: 3)
@@ -58,23 +31,23 @@ test "what helps predict the shop's orders" {
 }
 
 test "a shock to the shop's prices" {
-  model = shop().fit(1)
+  model = full_shop().fit(1)
   path = model.responses(2).path(shock: "prices", series: "orders")
   expect path[0].bits() == 0
   expect_rounded([path[1], model.long_run().effect("prices", "orders")], [-0.317553, -0.336844])
 }
 
 test "the shop's lags" {
-  expect shop().longest_lag() == 4
-  expect shop().fit(4) succeeds
-  expect shop().fit(5) fails :lag_too_long(LagLimit { lag: 5, longest: 4 })
-  comparison = shop().compare_lags(2)
+  expect full_shop().longest_lag() == 4
+  expect full_shop().fit(4) succeeds
+  expect full_shop().fit(5) fails :lag_too_long(LagLimit { lag: 5, longest: 4 })
+  comparison = full_shop().compare_lags(2)
   expect comparison.rows == Rows { first: 2, count: 20 }
   expect_rounded(comparison.candidates.map(each => each.bic), [2.236046, 1.838592, 1.309892])
 }
 
 test "a delay that's longer than the lag sets the rows" {
-  dataset = shop(delay: 3)
+  dataset = full_shop(inputs: [promo(delay: 3)])
   expect dataset.longest_lag() == 3
   comparison = dataset.compare_lags(1)
   expect comparison.rows == Rows { first: 3, count: 19 }
@@ -83,23 +56,21 @@ test "a delay that's longer than the lag sets the rows" {
 }
 
 test "an input that the seasons explain is refused" {
-  dataset = shop(others: [marker("holiday", [3, 7, 11, 15, 19])])
+  dataset = full_shop(inputs: [promo(), event("holiday", [3, 7, 11, 15, 19])])
   expect dataset.fit(each(0, 1)) fails :redundant_input("holiday")
   expect dataset.compare_lags(2) fails :redundant_input("holiday")
 }
 
 test "an input that only changes before the rows is refused" {
-  others = [marker("opening", [0])]
-  expect shop(others: others).fit(1) fails :redundant_input("opening")
-  expect shop(delay: 0, others).fit(0) succeeds
+  opening = event("opening", [0])
+  expect full_shop(inputs: [promo(), opening]).fit(1) fails :redundant_input("opening")
+  expect full_shop(inputs: [promo(delay: 0), opening]).fit(0) succeeds
 }
 
-fn promo(values: [F64]) -> List<Series> { [Series { name: "promo", values }] }
-
 test "one fit of the shop serves two plans" {
-  model = shop().fit(1)
-  quiet = model.forecast_with(3, promo([0.0, 0.0, 0.0])).path("orders")
-  promoted = model.forecast_with(3, promo([0.0, 1.0, 0.0])).path("orders")
+  model = full_shop().fit(1)
+  quiet = model.forecast_with(3, promo_plan([0.0, 0.0, 0.0])).path("orders")
+  promoted = model.forecast_with(3, promo_plan([0.0, 1.0, 0.0])).path("orders")
   expect_rounded(quiet.map(each => each.mean), [61.842876, 72.809540, 61.877412])
   expect_rounded(promoted.map(each => each.mean), [61.842876, 77.644398, 58.044462])
   for path in [quiet, promoted] {
@@ -108,21 +79,19 @@ test "one fit of the shop serves two plans" {
 }
 
 test "a plan that's too short, too long, not finite or not given is refused, naming the input" {
-  model = shop().fit(1)
-  expect model.forecast_with(3, promo([0.0, 1.0])) fails :wrong_plan_length(PlanLength {
+  model = full_shop().fit(1)
+  expect model.forecast_with(3, promo_plan([0.0, 1.0])) fails :wrong_plan_length(PlanLength {
     input: "promo",
     values: 2,
     periods: 3,
   })
 
-  expect model.forecast_with(3, promo([0.0, 1.0, 0.0, 0.0])) fails :wrong_plan_length(PlanLength {
-    input: "promo",
-    values: 4,
-    periods: 3,
-  })
+  expect model.forecast_with(3, promo_plan([0.0, 1.0, 0.0, 0.0])) fails :wrong_plan_length(
+    PlanLength { input: "promo", values: 4, periods: 3 }
+  )
 
   bad = each(F64.nan(), F64.infinity())
-  expect model.forecast_with(3, promo([0.0, bad, 0.0])) fails :not_finite(Observation {
+  expect model.forecast_with(3, promo_plan([0.0, bad, 0.0])) fails :not_finite(Observation {
     series: "promo",
     period: 23,
   })
@@ -133,7 +102,7 @@ test "a plan that's too short, too long, not finite or not given is refused, nam
 }
 
 test "one more unit of the shop's promotion" {
-  model = shop().fit(1)
+  model = full_shop().fit(1)
   expect_rounded(model.input_response("promo", "orders", 3), [4.834858, -3.832950, -0.995068])
   expect_rounded(model.cumulative_input_response("promo", "orders", 3), [
     4.834858, 1.001908, 0.006841,
@@ -143,7 +112,7 @@ test "one more unit of the shop's promotion" {
 }
 
 test "the sizes of the shop's sized shocks" {
-  model = shop().fit(1)
+  model = full_shop().fit(1)
   expect_rounded([model.sized_shock("prices", 2.0).size], [3.142399])
   expect_rounded([model.sized_shock("orders", -10.0).size], [-5.027286])
   expect_rounded([model.sized_shock("orders", 1.0, measured_by: "prices").size], [5.183371])
@@ -151,7 +120,7 @@ test "the sizes of the shop's sized shocks" {
 }
 
 test "a sized shock is refused if a name isn't a series, or the amount isn't finite" {
-  model = shop().fit(1)
+  model = full_shop().fit(1)
   expect model.sized_shock("promo", 1.0) fails :unknown_series("promo")
   expect model.sized_shock("orders", 1.0, measured_by: "promo") fails :unknown_series("promo")
   expect model.sized_shock("stock", 1.0) fails :unknown_series("stock")
@@ -161,13 +130,13 @@ test "a sized shock is refused if a name isn't a series, or the amount isn't fin
 
 test "a shock to the shop's prices can't be measured by its orders, which come first" {
   asked = Measure { shock: "prices", measured_by: "orders" }
-  expect shop().fit(1).sized_shock("prices", each(1.0, 0.0), "orders") fails :measured_by_earlier(
-    asked
-  )
+  expect full_shop()
+    .fit(1)
+    .sized_shock("prices", each(1.0, 0.0), "orders") fails :measured_by_earlier(asked)
 }
 
 test "prices jump by 2" {
-  model = shop().fit(1)
+  model = full_shop().fit(1)
   shock = model.sized_shock("prices", 2.0)
   responses = shock.responses(3)
   expect responses.path("prices")[0] == 2.0
@@ -179,7 +148,7 @@ test "prices jump by 2" {
 }
 
 test "orders fall by 10" {
-  shock = shop().fit(1).sized_shock("orders", -10.0)
+  shock = full_shop().fit(1).sized_shock("orders", -10.0)
   responses = shock.responses(3)
   expect responses.path("orders")[0] == -10.0
   expect_rounded(responses.path("orders"), [-10.0, -0.352106, 1.824200])
@@ -188,7 +157,7 @@ test "orders fall by 10" {
 }
 
 test "a rush of orders lifts prices by 1" {
-  shock = shop().fit(1).sized_shock("orders", 1.0, measured_by: "prices")
+  shock = full_shop().fit(1).sized_shock("orders", 1.0, measured_by: "prices")
   (responses, totals) = (shock.responses(3), shock.cumulative_responses(3))
   expect responses.path("prices")[0] == 1.0 and totals.path("prices")[0] == 1.0
   expect_rounded(responses.path("prices"), [1.0, 3.830502, 0.760474])
@@ -198,7 +167,8 @@ test "a rush of orders lifts prices by 1" {
 }
 
 test "the rush is the same with prices in cents" {
-  shock = shop(price_factor: 100).fit(1).sized_shock("orders", 100.0, measured_by: "prices")
+  model = full_shop(prices.map(price => 100.0 * price)).fit(1)
+  shock = model.sized_shock("orders", 100.0, measured_by: "prices")
   expect shock.responses(1).path("prices") == [100.0]
   expect_rounded([shock.size], [5.183371])
   expect_rounded(shock.responses(3).path("orders"), [10.310476, 0.363038, -1.880837])
@@ -206,7 +176,7 @@ test "the rush is the same with prices in cents" {
 }
 
 test "a shock of 0 moves nothing" {
-  shock = shop().fit(1).sized_shock("orders", each(0.0, -0.0))
+  shock = full_shop().fit(1).sized_shock("orders", each(0.0, -0.0))
   for series in shock.order {
     moves = shock.responses(5).path(series) + shock.cumulative_responses(5).path(series)
     expect moves.size == 10 and moves.all(move => move.bits() == 0)
@@ -215,7 +185,7 @@ test "a shock of 0 moves nothing" {
 }
 
 test "a sized shock has no numbers for 0 periods, and still has its size" {
-  shock = shop().fit(1).sized_shock("prices", 2.0)
+  shock = full_shop().fit(1).sized_shock("prices", 2.0)
   series = each("orders", "prices")
   expect shock.responses(0).path(series).is_empty()
   expect shock.cumulative_responses(0).path(series).is_empty()
@@ -223,7 +193,7 @@ test "a sized shock has no numbers for 0 periods, and still has its size" {
 }
 
 test "only a series has a path or an effect after a sized shock" {
-  shock = shop().fit(1).sized_shock("prices", 2.0)
+  shock = full_shop().fit(1).sized_shock("prices", 2.0)
   expect shock.responses(each(0, 3)).path("promo") fails :unknown_series("promo")
   expect shock.long_run().effect("promo") fails :unknown_series("promo")
 }

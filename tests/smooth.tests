@@ -3,7 +3,7 @@ import autoregression { Cycle, Dataset, Input, Model, PredictionTest, Series }
 import ./exact { delayed }
 import ./plain { Matrix }
 import ./samples { expect_near, growing, noise }
-import ./shop { orders, prices }
+import ./shops { shop }
 import ./studies { Delay, Seasons, named }
 
 fn wave(count: Size, slowness: F64, decimals: Int = 9) -> List<F64> {
@@ -29,15 +29,10 @@ test "a wave doesn't help predict a running total, in any units" {
 }
 
 test "two waves have the same tests, whichever is listed first" {
-  series = [
-    Series { name: "orders", values: orders.map(value => F64(value)) },
-    Series { name: "prices", values: prices.map(value => F64(value)) },
-  ]
-
   fast = Input { name: "fast", values: wave(22, 3.0), delay: 3 }
   slow = Input { name: "slow", values: wave(22, 7.0), delay: 3 }
   inputs = if each(true, false) { [fast, slow] } else { [slow, fast] }
-  model = Dataset(series, ["orders", "prices"], inputs: inputs).fit(1)
+  model = shop(inputs: inputs).fit(1)
   expect_test(model.test_prediction(["fast"], "orders"), 0.6027, 0.6716, degrees: (4, 8))
   expect_test(model.test_prediction(["slow"], "prices"), 2.0058, 0.1866, degrees: (4, 8))
 }

@@ -1,27 +1,13 @@
 // A value that's too wild to fit is named, and isn't taken for a series that follows exactly.
-import autoregression { Dataset, Input, Problem, Series }
+import autoregression { Dataset, Input, Problem }
 import math { pi }
 import ./samples { Sample, dataset_of, expect_rounded, growing, noise }
-import ./shop { orders, prices }
+import ./shops { prices, promo, shop }
 import ./studies { Study, named }
-
-fn floats(values: [Int]) -> List<F64> { values.map(value => F64(value)) }
 
 fn marked(take values: List<F64>, period: Int, mark: F64) -> List<F64> {
   values[period] = mark
   values
-}
-
-fn promo() -> List<F64> {
-  floats([0, 0, 1, 0, 0, 0, 1, 0, 0, 1, 0, 1, 0, 0, 0, 0, 1, 0, 0, 1, 0, 1])
-}
-
-fn shop_with(charged: [F64], inputs: [Input] = []) -> Dataset {
-  series = [
-    Series { name: "orders", values: floats(orders) },
-    Series { name: "prices", values: charged },
-  ]
-  Dataset(series, ["orders", "prices"], inputs: inputs)
 }
 
 fn is_about(problem: Problem, name: Str, period: Int) -> Bool {
@@ -38,21 +24,21 @@ fn expect_wild(dataset: Dataset, lag: Size, name: Str, period: Int) {
 
 test "a wild price near either end is named, and one in the middle is fitted" {
   (period, lag) = each((0, 1), (21, 1), (1, 2))
-  expect_wild(shop_with(marked(floats(prices), period, 1e20)), lag, "prices", period)
-  model = shop_with(marked(floats(prices), 10, 1e20)).fit(1)
+  expect_wild(shop(marked(prices, period, 1e20)), lag, "prices", period)
+  model = shop(marked(prices, 10, 1e20)).fit(1)
   expect_rounded([model.coefficients("prices", "orders")[0] * 1e19], [1.079448])
 }
 
 test "a wild price that no row uses is named, if it's too wild to fit" {
-  inputs = [Input { name: "promo", values: promo(), delay: 4 }]
-  expect_wild(shop_with(marked(floats(prices), 1, 1e13), inputs), 1, "prices", 1)
-  model = shop_with(marked(floats(prices), 1, 1e12), inputs).fit(1)
+  inputs = [promo(delay: 4)]
+  expect_wild(shop(marked(prices, 1, 1e13), inputs: inputs), 1, "prices", 1)
+  model = shop(marked(prices, 1, 1e12), inputs: inputs).fit(1)
   expect_rounded(model.coefficients("prices", "orders"), [0.490254])
 }
 
 test "a wild input is named" {
-  inputs = [Input { name: "promo", values: marked(promo(), 0, 1e20), delay: 1 }]
-  expect_wild(shop_with(floats(prices), inputs), 1, "promo", 0)
+  inputs = [Input { ..promo(), values: marked(promo().values, 0, 1e20) }]
+  expect_wild(shop(inputs: inputs), 1, "promo", 0)
 }
 
 type Offset = Int where 0 <= it <= 4
