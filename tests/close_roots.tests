@@ -1,9 +1,8 @@
 // Systems whose roots nearly coincide, so that rounding moves them much further than usual.
-import autoregression { Dataset, Input, Model }
+import autoregression { Input, Model }
 import ./exact
 import ./plain { Matrix }
 import ./samples { dataset_of, expect_near, expect_rounded, growing, noise }
-import ./studies { named }
 
 fn expect_withheld(model: Model) {
   expect not model.is_stable()
@@ -138,7 +137,7 @@ test "however many lags share a root, a long run needs the exact fit to be stabl
   count = if degrees % 180 == 0 { 2 * pairs } else { pairs }
   weights = weights_of(pairs, 1.0 - gap(count, digits), F64(degrees).to_radians())
   (values, reset) = following(weights)
-  model = Dataset(named([values]), ["s0"], inputs: [reset]).fit(weights.size)
+  model = dataset_of([values], inputs: [reset]).fit(weights.size)
   if model.is_stable() {
     pulses = List.filled_by(weights.size, delay => {
       List.filled(delay, 0.0) + reset.values[..values.size - delay]
@@ -174,7 +173,7 @@ test "lags that share a root keep their long run, if it's clear of 1" (
 ) {
   weights = weights_of(pairs, 1.0 - gap(2 * pairs, digits: 7), F64(degrees).to_radians())
   (values, reset) = following(weights)
-  model = Dataset(named([values]), ["s0"], inputs: [reset]).fit(weights.size)
+  model = dataset_of([values], inputs: [reset]).fit(weights.size)
   expect_near(
     model.sized_shock("s0", 1.0).long_run().effect("s0"),
     1.0 / (1.0 - weights.sum()),
@@ -189,7 +188,7 @@ test "a series that closely follows a smooth input has a long run just when it's
   level = List.filled_by(60, at => height * tide[at] + noise(1, 60)[at])
   columns = [level, growing(2, 60, factor)]
   inputs = [Input { name: "tide", values: tide }]
-  model = Dataset(named(columns), ["s0", "s1"], inputs: inputs).fit(2)
+  model = dataset_of(columns, inputs: inputs).fit(2)
   expect model.is_stable() == (exact.growth_rate(columns, 2, [tide]) < 1.0)
 }
 

@@ -1,52 +1,52 @@
 import autoregression { Dataset, Input, Observation, Problem, Shortfall }
-import ./samples { expect_rounded, noise }
-import ./studies { named }
+import ./samples { dataset_of, expect_rounded, noise }
+import ./shops { promo, shop }
 
 fn with_inputs(inputs: [Input], trend: Bool = false) -> Dataset {
-  Dataset(named([noise(1, 30)]), ["s0"], trend, inputs: inputs)
+  dataset_of([noise(1, 30)], trend, inputs: inputs)
 }
 
-fn promo(values: [F64] = noise(2, 30), delay: Size = 0) -> Input {
-  Input { name: "promo", values, delay }
+fn ads(values: [F64] = noise(2, 30), delay: Size = 0) -> Input {
+  Input { name: "ads", values, delay }
 }
 
 test "an input has to be aligned and finite" {
-  expect with_inputs([promo(noise(2, each(0, 29, 31)))]) fails :not_aligned("promo")
+  expect with_inputs([ads(noise(2, each(0, 29, 31)))]) fails :not_aligned("ads")
   var values = noise(2, 30)
   values[7] = each(F64.nan(), F64.infinity(), -F64.infinity())
-  expect with_inputs([promo(values)]) fails :not_finite(Observation { series: "promo", period: 7 })
+  expect with_inputs([ads(values)]) fails :not_finite(Observation { series: "ads", period: 7 })
 }
 
 test "an input has a name of its own, and no equation, shock or place in the order" {
-  expect with_inputs([promo(), promo(noise(3, 30))]) fails :repeated_name("promo")
-  expect with_inputs([Input { ..promo(), name: "s0" }]) fails :repeated_name("s0")
-  expect Dataset(named([noise(1, 30)]), ["s0", "promo"], inputs: [promo()]) fails :unknown_series(
+  expect with_inputs([ads(), ads(noise(3, 30))]) fails :repeated_name("ads")
+  expect with_inputs([Input { ..ads(), name: "s0" }]) fails :repeated_name("s0")
+  expect shop(order: ["orders", "prices", "promo"], inputs: [promo()]) fails :unknown_series(
     "promo"
   )
-  model = with_inputs([promo()]).fit(1)
-  expect model.constant("promo") fails :unknown_series("promo")
-  expect model.test_prediction(["s0"], "promo") fails :unknown_series("promo")
-  expect model.error_shares(1).path("promo", "s0") fails :unknown_series("promo")
+  model = with_inputs([ads()]).fit(1)
+  expect model.constant("ads") fails :unknown_series("ads")
+  expect model.test_prediction(["s0"], "ads") fails :unknown_series("ads")
+  expect model.error_shares(1).path("ads", "s0") fails :unknown_series("ads")
   expect model.input_coefficients("s0", "s0") fails :unknown_input("s0")
   expect model.input_response("s0", "s0", 1) fails :unknown_input("s0")
   expect model.long_run().input_effect("s0", "s0") fails :unknown_input("s0")
 }
 
 test "each period of delay takes a row and adds a coefficient" {
-  expect with_inputs([promo(delay: 13)]).longest_lag() == 1
+  expect with_inputs([ads(delay: 13)]).longest_lag() == 1
   delay = each(14, 1 << 56)
-  expect with_inputs([promo(delay: delay)]) fails :too_few_periods(Shortfall {
+  expect with_inputs([ads(delay: delay)]) fails :too_few_periods(Shortfall {
     periods: 30,
     needed: 2 * delay + 3,
   })
 }
 
 test "an input is refused if the constant, the trend or its own shorter delays explain it" {
-  expect with_inputs([promo(List.filled(30, each(0.0, 0.1)))]) fails :redundant_input("promo")
+  expect with_inputs([ads(List.filled(30, each(0.0, 0.1)))]) fails :redundant_input("ads")
   line = List.filled_by(30, period => 1e6 + 0.1 * F64(period))
-  expect with_inputs([promo(line)]).fit(1) succeeds
-  expect with_inputs([promo(line)], trend: true).fit(1) fails :redundant_input("promo")
-  expect with_inputs([promo(line, delay: 1)]).fit(1) fails :redundant_input("promo")
+  expect with_inputs([ads(line)]).fit(1) succeeds
+  expect with_inputs([ads(line)], trend: true).fit(1) fails :redundant_input("ads")
+  expect with_inputs([ads(line, delay: 1)]).fit(1) fails :redundant_input("ads")
 }
 
 test "of inputs that explain each other, the last that's listed is named, even far from zero" {
@@ -54,20 +54,20 @@ test "of inputs that explain each other, the last that's listed is named, even f
   large = Input { name: "large", values: noise(3, 30).map(value => value + level) }
   total = Input {
     name: "total",
-    values: List.filled_by(30, at => large.values[at] + promo().values[at]),
+    values: List.filled_by(30, at => large.values[at] + ads().values[at]),
   }
 
-  expect with_inputs([large, promo(), total]).fit(1) fails :redundant_input("total")
-  expect with_inputs([total, large, promo()]).fit(1) fails :redundant_input("promo")
+  expect with_inputs([large, ads(), total]).fit(1) fails :redundant_input("total")
+  expect with_inputs([total, large, ads()]).fit(1) fails :redundant_input("ads")
 }
 
 test "a series that follows exactly from an input is refused" {
-  expect with_inputs([promo(noise(1, 30))]).fit(0) fails :redundant_series("s0")
+  expect with_inputs([ads(noise(1, 30))]).fit(0) fails :redundant_series("s0")
 }
 
 test "at lag 0, an input can be tested, and a series can't" {
-  model = with_inputs([promo(delay: 2)]).fit(0)
-  expect model.test_prediction(["promo"], "s0").numerator_degrees == 3
+  model = with_inputs([ads(delay: 2)]).fit(0)
+  expect model.test_prediction(["ads"], "s0").numerator_degrees == 3
   expect model.test_prediction(["s0"], "s0") fails :nothing_to_test
 }
 
@@ -77,20 +77,20 @@ test "the refusal of an input names it" {
 }
 
 test "in an unstable system, an input has responses, and no long-run total" {
-  series = named([[1.0, 2.0, 7.0, 13.0, 27.0, 57.0, 113.0, 230.0]])
-  model = Dataset(series, ["s0"], inputs: [promo([0.0, 0.0, 1.0, 0.0, 0.0, 1.0, 0.0, 1.0])]).fit(1)
+  values = [1.0, 2.0, 7.0, 13.0, 27.0, 57.0, 113.0, 230.0]
+  model = dataset_of([values], inputs: [ads([0.0, 0.0, 1.0, 0.0, 0.0, 1.0, 0.0, 1.0])]).fit(1)
   expect_rounded(model.root_moduli, [2.003915])
-  expect_rounded(model.input_response("promo", "s0", 3), [3.474373, 6.962347, 13.951949])
-  expect model.input_response("promo", "s0", 0).is_empty()
-  expect model.input_response("promo", "s0", 2000) fails :overflow
+  expect_rounded(model.input_response("ads", "s0", 3), [3.474373, 6.962347, 13.951949])
+  expect model.input_response("ads", "s0", 0).is_empty()
+  expect model.input_response("ads", "s0", 2000) fails :overflow
   expect model.long_run() fails :unstable(_)
 }
 
 test "an input's effects can overflow, and leave the shocks theirs" {
-  series = named([noise(1, 30).map(value => value * 1e300)])
-  model = Dataset(series, ["s0"], inputs: [promo(noise(2, 30).map(value => value * 1e-300))]).fit(1)
-  expect model.input_coefficients("promo", "s0") fails :overflow
-  expect model.cumulative_input_response("promo", "s0", 1) fails :overflow
-  expect model.long_run().input_effect("promo", "s0") fails :overflow
+  values = noise(1, 30).map(value => value * 1e300)
+  model = dataset_of([values], inputs: [ads(noise(2, 30).map(value => value * 1e-300))]).fit(1)
+  expect model.input_coefficients("ads", "s0") fails :overflow
+  expect model.cumulative_input_response("ads", "s0", 1) fails :overflow
+  expect model.long_run().input_effect("ads", "s0") fails :overflow
   expect model.long_run().effect("s0", "s0") succeeds
 }

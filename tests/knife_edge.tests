@@ -1,9 +1,9 @@
 // Systems on the edge of stability, in forms that make their roots hard to find. Mixing series,
 // adding a level and changing units don't move a least-squares root. They only add rounding.
-import autoregression { Dataset, Input }
+import autoregression { Input, Model }
 import ./plain
 import ./samples { Sample, dataset_of, growing, noise }
-import ./studies { Study, named }
+import ./studies { Study }
 
 // Each series after the first differs from it only from this digit on.
 type Likeness = Int where 0 <= it <= 10
@@ -75,7 +75,7 @@ fn with_pattern(
   disguise: Disguise,
   steepness: Steepness,
   columns: [List<F64>],
-) -> Dataset {
+) -> Model {
   height = F64(10).powi(steepness - disguise.likeness)
   var changed = disguise.apply(columns)
   for series, edit column in changed {
@@ -88,7 +88,7 @@ fn with_pattern(
     }
   }
 
-  study.dataset_of(changed)
+  study.fit_to(changed)
 }
 
 test "with known terms, no disguise gets long-run effects from a system that's barely unstable" (
@@ -102,9 +102,7 @@ test "with known terms, no disguise gets long-run effects from a system that's b
   columns = barely_unstable(study, direction: if is_lowered { -1.0 } else { 1.0 })
   expect plain.fit(columns, lag, study.first_row(), study.extras()).growth_rate() > 1.0 - 1e-9
 
-  model = with_pattern(study, disguise, steepness, columns).fit(lag) catch :redundant_series(_) {
-    return
-  }
+  model = with_pattern(study, disguise, steepness, columns) catch :redundant_series(_) { return }
 
   expect model.long_run() fails :unstable(_)
 }
@@ -116,26 +114,26 @@ test "with known terms, no disguise withholds long-run effects from a system tha
 ) {
   lag = study.sample.lag
   if lag == 0 or study.plain_fit(lag).growth_rate() > 0.9 { return }
-  expect with_pattern(study, disguise, steepness, study.columns()).fit(lag).long_run() succeeds
+  expect with_pattern(study, disguise, steepness, study.columns()).long_run() succeeds
 }
 
 // The input takes up the last value, whatever it is, and leaves only its rounding.
 test "the roots' error allows for a wild value that an input explains" {
   inputs = [Input { name: "last", values: List.filled(39, 0.0) + [1.0] }]
   var values = growing(u64(each(0..10)), 40, 0.9)
-  expected = Dataset(named([values]), ["s0"], inputs: inputs).fit(1)
+  expected = dataset_of([values], inputs: inputs).fit(1)
   values[39] = each(1e6, 1e9, 1e11)
-  model = Dataset(named([values]), ["s0"], inputs: inputs).fit(1)
+  model = dataset_of([values], inputs: inputs).fit(1)
   expect model.root_moduli[0].is_near(expected.root_moduli[0], model.root_error)
 }
 
 // Mixing two inputs that have the same delay doesn't move a root.
 test "the roots' error allows for inputs that are nearly alike" {
   (a, b) = (noise(1, 40), noise(2, 40))
-  series = named([growing(u64(each(3..13)), 40, 0.9)])
+  series = growing(u64(each(3..13)), 40, 0.9)
   mixed = List.filled_by(40, at => a[at] + 1e-10 * b[at])
   models = [b, mixed].map(values => {
-    Dataset(series, ["s0"], inputs: [Input { name: "a", values: a }, Input { name: "b", values }])
+    dataset_of([series], inputs: [Input { name: "a", values: a }, Input { name: "b", values }])
       .fit(1)
   })
 

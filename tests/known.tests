@@ -40,7 +40,7 @@ test "with known terms, each score is that of a separate fit on the common rows"
 }
 
 test "with known terms, the forecasts are those of the plain version" (study: Study) {
-  model = study.dataset().fit(study.sample.lag)
+  model = study.fit()
   forecast = model.forecast_with(ahead, study.plan().reversed())
   if study.inputs().is_empty() {
     expect model.forecast(ahead).path("s0") == forecast.path("s0")
@@ -61,7 +61,7 @@ test "with known terms, the forecasts are those of the plain version" (study: St
 }
 
 test "with known terms, the responses and shares are those of the plain version" (study: Study) {
-  model = study.dataset().fit(study.sample.lag)
+  model = study.fit()
   expected = study.plain_fit(study.sample.lag)
   responses = expected.responses(4)
   covariance = expected.error_covariance(4)
@@ -85,7 +85,7 @@ test "with known terms, the roots and long-run effects are the plain version's" 
     for at, edit value in columns[0] { value += F64(1000).pow(F64(at) / F64(study.periods())) }
   }
 
-  model = study.dataset_of(columns).fit(study.sample.lag)
+  model = study.fit_to(columns)
   expected = plain.fit(columns, model.lag, study.first_row(), study.extras())
   expect 0.0 <= model.root_error < 1e-9
   if model.lag > 0 {
@@ -120,7 +120,7 @@ fn expect_refit(study: Study, actual: PredictionTest, to: Int, first: Int, count
 }
 
 test "each known term's test is that of refitting without it" (study: Study) {
-  model = study.dataset().fit(study.sample.lag)
+  model = study.fit()
   count = model.order.size
   expect model.prediction_tests().size == if model.lag == 0 { 0 } else { count * (count - 1) }
   for to, effect in model.order {
@@ -166,7 +166,7 @@ test "each known term's test is that of refitting without it" (study: Study) {
 test "an input's effects are those of its weights, passed through the plain version" (
   study: Study,
 ) {
-  model = study.dataset().fit(study.sample.lag)
+  model = study.fit()
   expected = study.plain_fit(model.lag)
   count = model.order.size
   multipliers = expected.multipliers(8)

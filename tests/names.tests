@@ -12,7 +12,7 @@ fn sample() -> Sample {
   Sample { seed: 1, series_count: 3, lag: 2, extra_periods: 50 }
 }
 
-fn named(listing: [Int], order: [Int]) -> Dataset {
+fn arranged(listing: [Int], order: [Int]) -> Dataset {
   columns = sample().columns()
   listed = listing.map(at => Series { name: names[at], values: columns[at] })
   Dataset(listed, order.map(at => names[at]))
@@ -40,7 +40,7 @@ fn shock_answers(model: Model, shock: Str, series: Str) -> List<F64> {
 
 test "no answer depends on what the series are called, or how they're listed" {
   usual = sample().dataset().fit(2)
-  model = named(listing: each(arrangements), order: [0, 1, 2]).fit(2)
+  model = arranged(listing: each(arrangements), order: [0, 1, 2]).fit(2)
   for i, first in names {
     for j, second in names {
       expect unordered_answers(model, first, second) == unordered_answers(usual, "s{i}", "s{j}")
@@ -51,7 +51,7 @@ test "no answer depends on what the series are called, or how they're listed" {
 
 test "the stated order only changes the answers about shocks" {
   usual = sample().dataset()
-  dataset = named(listing: [0, 1, 2], order: each(arrangements))
+  dataset = arranged(listing: [0, 1, 2], order: each(arrangements))
   for lag, candidate in dataset.compare_lags(2).candidates {
     expect_near(candidate.bic, usual.compare_lags(2).candidates[lag].bic)
   }
@@ -67,14 +67,14 @@ test "the stated order only changes the answers about shocks" {
 }
 
 test "each pair is tested once, by cause and then by effect, in the stated order" {
-  model = named(listing: [2, 1, 0], order: [0, 1, 2]).fit(2)
+  model = arranged(listing: [2, 1, 0], order: [0, 1, 2]).fit(2)
   pairs = [(0, 1), (0, 2), (1, 0), (1, 2), (2, 0), (2, 1)]
   expect model.prediction_tests()
     == pairs.map(((cause, effect)) => model.test_prediction([names[cause]], names[effect]))
 }
 
 test "a test of prediction says what it was asked" {
-  test = named(listing: [0, 1, 2], order: [0, 1, 2]).fit(2).test_prediction(names, "orders")
+  test = arranged(listing: [0, 1, 2], order: [0, 1, 2]).fit(2).test_prediction(names, "orders")
   expect test.causes == names and test.effect == "orders"
 }
 
@@ -86,7 +86,7 @@ fn input_answers(study: Study, model: Model, input: Str, series: Str) -> List<F6
 }
 
 test "no answer depends on how the inputs are listed" (study: Study) {
-  usual = study.dataset().fit(study.sample.lag)
+  usual = study.fit()
   relisted = study.dataset_from(study.columns(), study.inputs().reversed()).fit(study.sample.lag)
   for input in study.inputs() {
     for series in usual.order {

@@ -1,7 +1,7 @@
 // Whatever the data, a call gives finite numbers or says why it can't.
-import autoregression { Cycle, Dataset, Input, Model, Problem, Series }
+import autoregression { Cycle, Input, Model, Problem, Series }
 import ./samples { Lag, SeriesCount, dataset_of, expect_near, growing }
-import ./studies { Delay, Seasons, named }
+import ./studies { Delay, Seasons }
 
 // Small whole numbers make ties, exact fits and repeated roots. The rest are the edges of a float.
 type Value = whole(u8) | huge(u8) | tiny(u8) | far_from_zero(u8)
@@ -103,7 +103,7 @@ test "odd data with known terms is fitted soundly, or refused" (
   columns = values[..].map(column => column.map(value => value.float()))
   input = Input { name: "x", values: columns[2], delay }
   cycle = seasons.map(count => Cycle(count))
-  model = Dataset(named(columns[..2]), ["s0", "s1"], has_trend, cycle, [input]).fit(lag) catch e {
+  model = dataset_of(columns[..2], has_trend, cycle, [input]).fit(lag) catch e {
     expect e is :constant_series(_) | :redundant_series(_) | :redundant_input("x") | :wild_value(_)
     return
   }

@@ -1,6 +1,6 @@
-import autoregression { Dataset, Input, Model, PlanLength, Problem, Series }
+import autoregression { Input, Model, PlanLength, Problem, Series }
 import ./samples { dataset_of, expect_near, noise }
-import ./studies { Study, ahead, named }
+import ./studies { Study, ahead }
 
 type Ahead = Int where 0 <= it < ahead
 type Digits = Int where -20 <= it <= 100
@@ -10,7 +10,7 @@ test "changing a plan for one period changes no earlier forecast, and no standar
   changed: Ahead,
   digits: Digits,
 ) {
-  model = study.dataset().fit(study.sample.lag)
+  model = study.fit()
   usual = model.forecast_with(ahead, study.plan())
   var plan = study.plan()
   for edit input in plan { input.values[changed] = F64(10).powi(digits) }
@@ -30,7 +30,7 @@ fn with_two_inputs(unit: F64 = 1.0) -> Model {
     Input { name: "ads", values: noise(3, 30) },
   ]
 
-  Dataset(named([noise(1, 30)]), ["s0"], inputs: inputs).fit(0)
+  dataset_of([noise(1, 30)], inputs: inputs).fit(0)
 }
 
 fn planned(name: Str, values: [F64] = [0.0, 0.0]) -> Series { Series { name, values } }

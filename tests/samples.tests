@@ -1,5 +1,5 @@
 // Made-up series for the tests.
-import autoregression { Dataset, Series }
+import autoregression { Cycle, Dataset, Input, Series }
 import random
 
 // Enough to draw a random system and a history of it.
@@ -32,9 +32,14 @@ pub fn Sample.columns(self) -> List<List<F64>> {
 pub fn Sample.dataset(self) -> Dataset { dataset_of(@columns()) }
 
 // Names the columns s0, s1 and so on, and states that order.
-pub fn dataset_of(columns: [List<F64>]) -> Dataset {
+pub fn dataset_of(
+  columns: [List<F64>],
+  trend: Bool = false,
+  seasons: Cycle? = none,
+  inputs: [Input] = [],
+) -> Dataset {
   series = List.filled_by(columns.size, at => Series { name: "s{at}", values: columns[at] })
-  Dataset(series, order: series.map(each => each.name))
+  Dataset(series, series.map(each => each.name), trend, seasons, inputs)
 }
 
 pub fn noise(seed: u64, periods: Size) -> List<F64> {

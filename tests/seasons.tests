@@ -1,13 +1,8 @@
-import autoregression { Cycle, Dataset, Model, Shortfall }
+import autoregression { Model, Shortfall }
 import ./samples { dataset_of, expect_rounded, growing, noise }
-import ./studies { named }
-
-fn with_seasons(values: List<F64>, cycle: Cycle) -> Dataset {
-  Dataset(named([values]), ["s0"], seasons: cycle)
-}
 
 fn alternating() -> Model {
-  with_seasons([10.0, 20.0, 12.0, 22.0, 14.0, 24.0, 12.0], 2).fit(0)
+  dataset_of([[10.0, 20.0, 12.0, 22.0, 14.0, 24.0, 12.0]], seasons: 2).fit(0)
 }
 
 test "the first value is in season 0, and forecasts carry on from the last" {
@@ -26,9 +21,9 @@ test "with seasons, a shock has a long-run effect, and forecasts approach no lev
 }
 
 test "each season takes a row, however long the cycle is" {
-  expect with_seasons(noise(1, 13), 12).fit(0) succeeds
+  expect dataset_of([noise(1, 13)], seasons: 12).fit(0) succeeds
   cycle = each(13, 1 << 56)
-  expect with_seasons(noise(1, 13), cycle) fails :too_few_periods(Shortfall {
+  expect dataset_of([noise(1, 13)], seasons: cycle) fails :too_few_periods(Shortfall {
     periods: 13,
     needed: cycle + 1,
   })
@@ -36,7 +31,7 @@ test "each season takes a row, however long the cycle is" {
 
 test "a series that only follows the seasons is refused" {
   values = List.filled_by(30, period => [0.1, 0.7, 0.3][period % 3])
-  expect with_seasons(values, 3).fit(0) fails :redundant_series("s0")
+  expect dataset_of([values], seasons: 3).fit(0) fails :redundant_series("s0")
 }
 
 test "offsets can only be read if there are seasons" {
@@ -58,7 +53,7 @@ test "unrelated series that share a trend and a yearly peak pass a 10% test abou
       List.filled_by(96, at => values[at] + 0.2 * F64(at) + if at % 12 == 11 { 5.0 } else { 0.0 })
     })
 
-    model = Dataset(named(columns), ["s0", "s1"], trend: true, seasons: 12).fit(1)
+    model = dataset_of(columns, trend: true, seasons: 12).fit(1)
     if model.test_prediction(["s0"], "s1").p_value < 0.1 { alarms += 1 }
     if dataset_of(columns).fit(1).test_prediction(["s0"], "s1").p_value < 0.1 { fooled += 1 }
   }

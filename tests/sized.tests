@@ -31,7 +31,7 @@ test "a sized shock's numbers are the plain version's, times its size" (
   study: Study,
   tenths: Tenths,
 ) {
-  model = study.dataset().fit(study.sample.lag)
+  model = study.fit()
   expected = study.plain_fit(model.lag).responses(6)
   amount = F64(tenths) / 10.0
   for from, shocked in model.order {
@@ -108,7 +108,7 @@ test "a sized shock's long-run effects are the plain version's, times its size" 
     for at, edit value in columns[0] { value += F64(1000).pow(F64(at) / F64(study.periods())) }
   }
 
-  model = study.dataset_of(columns).fit(study.sample.lag)
+  model = study.fit_to(columns)
   fit = plain.fit(columns, model.lag, study.first_row(), study.extras())
   expected = fit.settled(plain.cholesky(fit.covariance()))
   for from, shocked in model.order {
@@ -146,7 +146,7 @@ fn ordinary_answers(model: Model, study: Study) -> List<F64> {
 }
 
 test "sized shocks change neither the model's answers nor each other's" (study: Study) {
-  model = study.dataset().fit(study.sample.lag)
+  model = study.fit()
   before = ordinary_answers(model, study)
   first = model.sized_shock("s0", 2.0)
   path = first.responses(4).path("s0")

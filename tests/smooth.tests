@@ -2,9 +2,9 @@
 import autoregression { Cycle, Dataset, Input, Model, PredictionTest, Series }
 import ./exact { delayed }
 import ./plain { Matrix }
-import ./samples { expect_near, growing, noise }
+import ./samples { dataset_of, expect_near, growing, noise }
 import ./shops { shop }
-import ./studies { Delay, Seasons, named }
+import ./studies { Delay, Seasons }
 
 fn wave(count: Size, slowness: F64, decimals: Int = 9) -> List<F64> {
   List.filled_by(count, at => (F64(at) / slowness).sin().round_to(decimals))
@@ -78,7 +78,7 @@ fn Cause.test_on(self, model: Model, effect: Str) -> PredictionTest {
 // Lists the inputs, and then the series, the trend and the seasons, if the model has them.
 fn causes_of(
   model: Model,
-  series: [Series],
+  series: [List<F64>],
   inputs: [Input],
   trend: Bool,
   cycle: Cycle?,
@@ -90,9 +90,9 @@ fn causes_of(
     causes.push(Cause { name: input.name, columns })
   }
 
-  for each in series {
-    columns = List.filled_by(model.lag, back => delayed(each.values, first, back + 1))
-    causes.push(Cause { name: each.name, columns })
+  for at, values in series {
+    columns = List.filled_by(model.lag, back => delayed(values, first, back + 1))
+    causes.push(Cause { name: model.order[at], columns })
   }
 
   numbers = List.filled_by(model.rows.count, row => first + row)
@@ -124,16 +124,15 @@ test "every test is that of exact fits with and without its causes, however regu
   seasons: Seasons?,
 ) {
   columns = List.filled_by(4, at => shapes[at].values(seed +% u64(at), digits))
-  series = named(columns[..2])
   inputs =
     List.filled_by(2, at => Input { name: "x{at}", values: columns[2 + at], delay: delays[at] })
   cycle = seasons.map(count => Cycle(count))
-  model = Dataset(series, ["s0", "s1"], has_trend, cycle, inputs).fit(lag) catch e {
+  model = dataset_of(columns[..2], has_trend, cycle, inputs).fit(lag) catch e {
     expect e is :redundant_series(_) | :redundant_input(_)
     return
   }
 
-  causes = causes_of(model, series, inputs, has_trend, cycle)
+  causes = causes_of(model, columns[..2], inputs, has_trend, cycle)
   outcome = columns[1][model.rows.first..]
   tolerance = F64(10).powi(digits - 14)  // README.md gives this limit.
   for at, cause in causes {

@@ -1,7 +1,7 @@
 // Made-up studies that have known terms, and the plain version's fit of each.
-import autoregression { Cycle, Dataset, Input, Series }
+import autoregression { Cycle, Dataset, Input, Model, Series }
 import ./plain { Matrix }
-import ./samples { Sample, noise }
+import ./samples { Sample, dataset_of, noise }
 
 // The plain version is given the known terms for this many periods after the data.
 pub const ahead = 6
@@ -71,26 +71,19 @@ pub fn Study.columns(self) -> Matrix {
   columns
 }
 
-pub fn Study.dataset(self) -> Dataset { @dataset_of(@columns()) }
-
-pub fn Study.dataset_of(self, columns: Matrix) -> Dataset { @dataset_from(columns, @inputs()) }
+pub fn Study.dataset(self) -> Dataset { @dataset_from(@columns(), @inputs()) }
 
 // Leaves out the inputs' values for the periods ahead.
 pub fn Study.dataset_from(self, columns: Matrix, inputs: [Input]) -> Dataset {
-  series = named(columns)
-  Dataset(
-    series,
-    order: series.map(each => each.name),
-    trend: @has_trend,
-    seasons: @seasons.map(cycle => Cycle(cycle)),
-    inputs: inputs.map(input => Input { ..input, values: input.values[..@periods()] }),
-  )
+  so_far = inputs.map(input => Input { ..input, values: input.values[..@periods()] })
+  dataset_of(columns, @has_trend, @seasons.map(cycle => Cycle(cycle)), so_far)
 }
 
-// Names the columns s0, s1 and so on.
-pub fn named(columns: [List<F64>]) -> List<Series> {
-  List.filled_by(columns.size, at => Series { name: "s{at}", values: columns[at] })
+pub fn Study.fit_to(self, columns: Matrix) -> Model {
+  @dataset_from(columns, @inputs()).fit(@sample.lag)
 }
+
+pub fn Study.fit(self) -> Model { @fit_to(@columns()) }
 
 pub fn Study.first_row(self) -> Size {
   var first: Size = @sample.lag

@@ -1,21 +1,19 @@
-import autoregression { Dataset, Shortfall }
+import autoregression { Shortfall }
 import ./samples { dataset_of, expect_near, growing, noise }
-import ./studies { named }
-
-fn with_trend(columns: [List<F64>]) -> Dataset {
-  series = named(columns)
-  Dataset(series, series.map(each => each.name), trend: true)
-}
 
 test "a trend takes one more row, and can only be read if it was asked for" {
-  expect with_trend([[1.0, 2.0]]) fails :too_few_periods(Shortfall { periods: 2, needed: 3 })
-  expect_near(with_trend([[1.0, 2.0, 4.0]]).fit(0).trend("s0"), 1.5)
+  expect dataset_of([[1.0, 2.0]], trend: true) fails :too_few_periods(Shortfall {
+    periods: 2,
+    needed: 3,
+  })
+
+  expect_near(dataset_of([[1.0, 2.0, 4.0]], trend: true).fit(0).trend("s0"), 1.5)
   expect dataset_of([[1.0, 2.0, 4.0]]).fit(0).trend("s0") fails :no_trend
 }
 
 test "a series that's only a trend is refused" {
   line = List.filled_by(50, period => 3.0 + 0.1 * F64(period))
-  expect with_trend([noise(1, 50), line]).fit(each(0, 1)) fails :redundant_series("s1")
+  expect dataset_of([noise(1, 50), line], trend: true).fit(each(0, 1)) fails :redundant_series("s1")
 }
 
 // The second series is the first plus a steep trend, and has noise of its own only in the tenth
@@ -23,8 +21,8 @@ test "a series that's only a trend is refused" {
 test "a trend that nearly explains a series doesn't spoil the forecasts, or the roots" {
   (a, b) = (growing(1, 200, 0.9), growing(2, 200, 0.5))
   mixed = List.filled_by(200, at => a[at] + F64(at) / 8.0 + 1e-9 * b[at])
-  actual = with_trend([a, mixed]).fit(3)
-  expected = with_trend([a, b]).fit(3)
+  actual = dataset_of([a, mixed], trend: true).fit(3)
+  expected = dataset_of([a, b], trend: true).fit(3)
   for period, estimate in actual.forecast(9).path("s0") {
     expect_near(estimate.mean, expected.forecast(9).path("s0")[period].mean, 1e-4)
   }

@@ -95,7 +95,7 @@ test "every answer about the known terms follows the units" (
   values = rescaled(given.map(input => input.values), input_exponents.map(each => Int(each)))
   inputs = List.filled_by(given.size, at => Input { ..given[at], values: values[at] })
   columns = rescaled(study.columns(), exponents.map(each => Int(each)))
-  usual = study.dataset().fit(study.sample.lag)
+  usual = study.fit()
   changed = study.dataset_from(columns, inputs).fit(study.sample.lag)
   plan = inputs.map(input => Series { name: input.name, values: input.values[study.periods()..] })
   expect changed.root_moduli == usual.root_moduli and changed.root_error == usual.root_error
@@ -128,9 +128,9 @@ test "every answer about the known terms follows the units" (
 }
 
 test "a sized shock follows the units" (study: Study, exponents: [Exponent; 3]) {
-  usual = study.dataset().fit(study.sample.lag)
+  usual = study.fit()
   columns = rescaled(study.columns(), exponents.map(each => Int(each)))
-  changed = study.dataset_of(columns).fit(study.sample.lag)
+  changed = study.fit_to(columns)
   for from, shocked in usual.order {
     for by in from..usual.order.size {
       before = usual.sized_shock(shocked, 0.3, usual.order[by])

@@ -58,7 +58,7 @@ test "no disguise lets a series measure a shock that doesn't move it" (
     if 0 < from <= at { columns[at] = added(columns[at], 1.0, study.columns()[0]) }
   }
 
-  model = study.dataset_of(columns).fit(study.sample.lag) catch :redundant_series(_) { return }
+  model = study.fit_to(columns) catch :redundant_series(_) { return }
   expect model.sized_shock("s{from}", 1.0, "s{by}") fails :no_immediate_effect(_)
 }
 
@@ -68,7 +68,7 @@ test "a series that a shock barely moves can measure it, however far-fetched the
   study = of_three_series(drawn)
   (from, by) = each((0, 1), (0, 2), (1, 2))
   ratio = each(1e-8, -1e-8)
-  model = study.dataset_of(with_impact(study, from, by, ratio)).fit(study.sample.lag)
+  model = study.fit_to(with_impact(study, from, by, ratio))
   expected = model.sized_shock("s{from}", 1.0 / ratio).size
   expect_near(model.sized_shock("s{from}", 1.0, "s{by}").size, expected, tolerance: 1e-4)
 }

@@ -3,7 +3,7 @@ import autoregression { Dataset, Input, Problem }
 import math { pi }
 import ./samples { Sample, dataset_of, expect_rounded, growing, noise }
 import ./shops { prices, promo, shop }
-import ./studies { Study, named }
+import ./studies { Study }
 
 fn marked(take values: List<F64>, period: Int, mark: F64) -> List<F64> {
   values[period] = mark
@@ -103,7 +103,7 @@ test "the value that's named is the one in the way, and not the wildest" {
 test "a value is wild from a million times as far out as the rest" {
   // The trend explains this series to eight digits, so a lesser value is enough to get it refused.
   line = List.filled_by(31, at => F64(at - 15) / 15.0 + 1e-8 * noise(1, 31)[at])
-  datasets = [9e5, 1.2e6].map(mark => Dataset(named([marked(line, 0, mark)]), ["s0"], trend: true))
+  datasets = [9e5, 1.2e6].map(mark => dataset_of([marked(line, 0, mark)], trend: true))
   expect datasets[0].fit(1) fails :redundant_series("s0")
   expect_wild(datasets[1], 1, "s0", 0)
 }
@@ -126,6 +126,6 @@ test "a series that does follow exactly is refused for that, with or without a w
 test "steady growth has no wild value, and nor has a wave that's half rounding dust" {
   expect dataset_of([growing(1, 100, each(1.5, 1e3))]).fit(1) fails :redundant_series("s0")
   wave = Input { name: "wave", values: List.filled_by(40, at => (F64(at) * pi / 2.0).sin()) }
-  dataset = Dataset(named([noise(1, 40)]), ["s0"], seasons: 4, inputs: [wave])
+  dataset = dataset_of([noise(1, 40)], seasons: 4, inputs: [wave])
   expect dataset.fit(1) fails :redundant_input("wave")
 }
