@@ -1,4 +1,4 @@
-import autoregression { Estimate }
+import autoregression { Estimate, Forecast }
 import ./plain
 import ./samples { Sample, dataset_of, expect_near, growing }
 
@@ -50,4 +50,11 @@ test "only the numbers that overflow are refused" {
   expect unstable.forecast(0).path("s0").is_empty()
   expect unstable.forecast(100).path("s0") succeeds
   expect unstable.forecast(10_000).path("s0") fails :overflow
+}
+
+fn without_failing(make: fn() -> Forecast) -> Forecast { make() }
+
+test "a forecast can be made where no failure is allowed" {
+  model = dataset_of([growing(1, 30, 0.5)]).fit(2)
+  expect without_failing(() => model.forecast(3)).path("s0").size == 3
 }

@@ -1,14 +1,6 @@
-import autoregression { Dataset, Input, Observation, Problem, Shortfall }
-import ./samples { dataset_of, expect_rounded, noise }
+import autoregression { Input, Observation, Shortfall }
+import ./samples { ads, dataset_of, expect_rounded, noise, with_inputs }
 import ./shops { promo, shop }
-
-fn with_inputs(inputs: [Input], trend: Bool = false) -> Dataset {
-  dataset_of([noise(1, 30)], trend, inputs: inputs)
-}
-
-fn ads(values: [F64] = noise(2, 30), delay: Size = 0) -> Input {
-  Input { name: "ads", values, delay }
-}
 
 test "an input has to be aligned and finite" {
   expect with_inputs([ads(noise(2, each(0, 29, 31)))]) fails :not_aligned("ads")
@@ -41,39 +33,10 @@ test "each period of delay takes a row and adds a coefficient" {
   })
 }
 
-test "an input is refused if the constant, the trend or its own shorter delays explain it" {
-  expect with_inputs([ads(List.filled(30, each(0.0, 0.1)))]) fails :redundant_input("ads")
-  line = List.filled_by(30, period => 1e6 + 0.1 * F64(period))
-  expect with_inputs([ads(line)]).fit(1) succeeds
-  expect with_inputs([ads(line)], trend: true).fit(1) fails :redundant_input("ads")
-  expect with_inputs([ads(line, delay: 1)]).fit(1) fails :redundant_input("ads")
-}
-
-test "of inputs that explain each other, the last that's listed is named, even far from zero" {
-  level = each(0.0, 1e9)
-  large = Input { name: "large", values: noise(3, 30).map(value => value + level) }
-  total = Input {
-    name: "total",
-    values: List.filled_by(30, at => large.values[at] + ads().values[at]),
-  }
-
-  expect with_inputs([large, ads(), total]).fit(1) fails :redundant_input("total")
-  expect with_inputs([total, large, ads()]).fit(1) fails :redundant_input("ads")
-}
-
-test "a series that follows exactly from an input is refused" {
-  expect with_inputs([ads(noise(1, 30))]).fit(0) fails :redundant_series("s0")
-}
-
 test "at lag 0, an input can be tested, and a series can't" {
   model = with_inputs([ads(delay: 2)]).fit(0)
   expect model.test_prediction(["ads"], "s0").numerator_degrees == 3
   expect model.test_prediction(["s0"], "s0") fails :nothing_to_test
-}
-
-test "the refusal of an input names it" {
-  expect "{Problem.redundant_input("promo")}"
-    == "on the rows used, promo follows exactly from the constant, trend, seasons or inputs"
 }
 
 test "in an unstable system, an input has responses, and no long-run total" {

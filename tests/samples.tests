@@ -47,6 +47,15 @@ pub fn noise(seed: u64, periods: Size) -> List<F64> {
   List.filled_by(periods, _ => rng.normal())
 }
 
+// One series of noise, and these inputs.
+pub fn with_inputs(inputs: [Input], trend: Bool = false) -> Dataset {
+  dataset_of([noise(1, 30)], trend, inputs: inputs)
+}
+
+pub fn ads(values: [F64] = noise(2, 30), delay: Size = 0) -> Input {
+  Input { name: "ads", values, delay }
+}
+
 pub fn expect_near(actual: F64, expected: F64, tolerance: F64 = 1e-9) {
   expect actual.is_near(expected, tolerance * (1.0 + expected.abs()))
 }

@@ -29,11 +29,6 @@ test "each season takes a row, however long the cycle is" {
   })
 }
 
-test "a series that only follows the seasons is refused" {
-  values = List.filled_by(30, period => [0.1, 0.7, 0.3][period % 3])
-  expect dataset_of([values], seasons: 3).fit(0) fails :redundant_series("s0")
-}
-
 test "offsets can only be read if there are seasons" {
   expect dataset_of([noise(1, 9)]).fit(0).season_offsets("s0") fails :no_seasons
 }

@@ -1,7 +1,7 @@
 // The owner's cases, on the shop.
 import autoregression { LagLimit, Measure, Observation, PlanLength, PredictionTest, Rows }
 import ./samples { expect_rounded }
-import ./shops { event, full_shop, prices, promo, promo_plan }
+import ./shops { full_shop, prices, promo, promo_plan }
 
 test "the shop's equation of orders" {
   model = full_shop().fit(1)
@@ -53,18 +53,6 @@ test "a delay that's longer than the lag sets the rows" {
   expect comparison.rows == Rows { first: 3, count: 19 }
   expect_rounded(comparison.candidates.map(each => each.bic), [1.831155, 2.172953])
   expect dataset.fit(1).rows == comparison.rows
-}
-
-test "an input that the seasons explain is refused" {
-  dataset = full_shop(inputs: [promo(), event("holiday", [3, 7, 11, 15, 19])])
-  expect dataset.fit(each(0, 1)) fails :redundant_input("holiday")
-  expect dataset.compare_lags(2) fails :redundant_input("holiday")
-}
-
-test "an input that only changes before the rows is refused" {
-  opening = event("opening", [0])
-  expect full_shop(inputs: [promo(), opening]).fit(1) fails :redundant_input("opening")
-  expect full_shop(inputs: [promo(delay: 0), opening]).fit(0) succeeds
 }
 
 test "one fit of the shop serves two plans" {

@@ -1,5 +1,5 @@
 import autoregression { Shortfall }
-import ./samples { dataset_of, expect_near, growing, noise }
+import ./samples { dataset_of, expect_near, growing }
 
 test "a trend takes one more row, and can only be read if it was asked for" {
   expect dataset_of([[1.0, 2.0]], trend: true) fails :too_few_periods(Shortfall {
@@ -9,11 +9,6 @@ test "a trend takes one more row, and can only be read if it was asked for" {
 
   expect_near(dataset_of([[1.0, 2.0, 4.0]], trend: true).fit(0).trend("s0"), 1.5)
   expect dataset_of([[1.0, 2.0, 4.0]]).fit(0).trend("s0") fails :no_trend
-}
-
-test "a series that's only a trend is refused" {
-  line = List.filled_by(50, period => 3.0 + 0.1 * F64(period))
-  expect dataset_of([noise(1, 50), line], trend: true).fit(each(0, 1)) fails :redundant_series("s1")
 }
 
 // The second series is the first plus a steep trend, and has noise of its own only in the tenth

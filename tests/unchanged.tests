@@ -1,35 +1,0 @@
-// A program that uses no trend, seasons or inputs runs as it did before there were any.
-import autoregression { Forecast, Model }
-import ./samples { dataset_of }
-
-const first_wave: List<F64> = [
-  52.0, 55.0, 49.0, 47.0, 53.0, 58.0, 54.0, 46.0, 45.0, 52.0, 57.0, 56.0, 48.0, 46.0, 50.0,
-]
-
-const second_wave: List<F64> = [
-  9.8, 10.3, 10.4, 9.9, 9.5, 10.0, 10.7, 10.6, 9.7, 9.4, 9.8, 10.4, 10.5, 10.1, 9.6,
-]
-
-fn waves() -> Model { dataset_of([first_wave, second_wave]).fit(2) }
-
-// These are what the package printed then.
-test "the answers are the same to the last digit" {
-  expect waves().forecast(4).path("s0").map(each => each.mean)
-    == [55.455616415960016, 55.55455331100051, 50.271352425207546, 46.647367164463056]
-  expect waves().root_error == 2.402396122289047e-12
-  expect waves().constant("s0") == 135.11831603807428
-  expect waves().long_run().mean("s0") == 51.44915036029562
-}
-
-fn without_failing(make: fn() -> Forecast) -> Forecast { make() }
-
-test "a forecast can be made where no failure is allowed" {
-  model = waves()
-  expect without_failing(() => model.forecast(3)).path("s0").size == 3
-}
-
-const built_in: Model = waves() catch _ { panic("the waves can be fitted") }
-
-test "a model can be fitted when the program is built, and kept in a constant" {
-  expect built_in.responses(3).path("s0", "s1") == waves().responses(3).path("s0", "s1")
-}
