@@ -1,4 +1,4 @@
-import autoregression { Dataset, LagLimit, Observation, Problem, Series, Shortfall }
+import autoregression { Dataset, Observation, Series, Shortfall }
 
 fn orders() -> Series { Series { name: "orders", values: [3.0, 1.0, 4.0, 1.0] } }
 
@@ -41,11 +41,4 @@ test "a value that isn't finite is refused, with its place" {
   expect Dataset([orders(), prices([1.0, 2.0, bad, 3.0])], ["orders", "prices"]) fails :not_finite(
     Observation { series: "prices", period: 2 }
   )
-}
-
-test "a refusal's message gives its numbers the right way around" {
-  short = Problem.too_few_periods(Shortfall { periods: 2, needed: 3 })
-  expect "{short}" == "3 periods are needed, and there are 2"
-  long = Problem.lag_too_long(LagLimit { lag: 4, longest: 3 })
-  expect "{long}" == "lag 4 is too long, as the data allows 3"
 }

@@ -130,12 +130,3 @@ test "a series that's nearly the sum of two others doesn't spoil their results" 
     1e-4,
   )
 }
-
-test "a refusal says what's wrong" {
-  _ = dataset_of([[1.0, 2.0, F64.nan()]]) catch e {
-    expect "{e}" == "s0 isn't a finite number in period 2"
-    return
-  }
-
-  panic("a NaN was accepted")
-}

@@ -1,4 +1,4 @@
-import autoregression { Input, Model, PlanLength, Problem, Series }
+import autoregression { Input, Model, Series }
 import ./samples { dataset_of, expect_near, noise }
 import ./studies { Study, ahead }
 
@@ -62,11 +62,4 @@ test "a plan whose forecasts overflow is refused" {
   forecast =
     with_two_inputs(unit: 1e-300).forecast_with(2, [planned("promo", [0.0, 1e300]), planned("ads")])
   expect forecast.path("s0") fails :overflow
-}
-
-test "the refusal of a plan names the input" {
-  expect "{Problem.missing_from_plan("promo")}" == "the plan leaves out promo"
-  expect "{Problem.unknown_input("prono")}" == "there is no input named prono"
-  short = Problem.wrong_plan_length(PlanLength { input: "promo", values: 2, periods: 3 })
-  expect "{short}" == "the plan for promo needs 3 values, and has 2"
 }

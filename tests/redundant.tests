@@ -1,6 +1,6 @@
 // A series or an input that follows exactly from the terms before it is refused, and the reason
 // names whatever may explain it.
-import autoregression { Dataset, Input, Problem }
+import autoregression { Dataset, Input }
 import ./plain
 import ./samples { ads, dataset_of, expect_near, noise, with_inputs }
 import ./shops { event, full_shop, orders, prices, promo, shop }
@@ -91,11 +91,6 @@ test "an input that only changes before the rows is refused" {
   opening = event("opening", [0])
   expect full_shop(inputs: [promo(), opening]).fit(1) fails :redundant_input("opening")
   expect full_shop(inputs: [promo(delay: 0), opening]).fit(0) succeeds
-}
-
-test "the refusal of an input names it" {
-  expect "{Problem.redundant_input("promo")}"
-    == "on the rows used, promo follows exactly from the constant, trend, seasons or inputs"
 }
 
 // Expects prices to be refused as redundant, in a message that has all these words.

@@ -1,5 +1,5 @@
 // Made-up series for the tests.
-import autoregression { Cycle, Dataset, Input, Series }
+import autoregression { Cycle, Dataset, Input, Problem, Series }
 import random
 
 // Enough to draw a random system and a history of it.
@@ -56,6 +56,12 @@ pub fn ads(values: [F64] = noise(2, 30), delay: Size = 0) -> Input {
   Input { name: "ads", values, delay }
 }
 
+// Returns the values with a mark in one period, as a file might have for a missing one.
+pub fn marked(take values: List<F64>, period: Int, mark: F64) -> List<F64> {
+  values[period] = mark
+  values
+}
+
 pub fn expect_near(actual: F64, expected: F64, tolerance: F64 = 1e-9) {
   expect actual.is_near(expected, tolerance * (1.0 + expected.abs()))
 }
@@ -71,4 +77,13 @@ pub fn growing(seed: u64, periods: Size, factor: F64) -> List<F64> {
 pub fn expect_rounded(actual: [F64], expected: [F64]) {
   expect actual.size == expected.size
   for at, value in actual { expect value.is_near(expected[at], 5.1e-7) }
+}
+
+pub fn expect_refusal<T>(call: fn() -> T fails Problem, message: Str) {
+  _ = call() catch e {
+    expect "{e}" == message
+    return
+  }
+
+  panic("the call wasn't refused")
 }

@@ -1,7 +1,7 @@
 // The owner's cases, on the shop.
 import autoregression { LagLimit, Measure, Observation, PlanLength, PredictionTest, Rows }
 import ./samples { expect_rounded }
-import ./shops { full_shop, prices, promo, promo_plan }
+import ./shops { full_shop, prices, promo, promo_plan, shop }
 
 test "the shop's equation of orders" {
   model = full_shop().fit(1)
@@ -26,8 +26,13 @@ test "what helps predict the shop's orders" {
   expect_test(model.test_trend("orders"), "trend", 7.326825, degrees: 1)
   expect_test(model.test_seasons("orders"), "seasons", 26.432048, degrees: 3)
   expect_test(model.test_prediction(["prices"], "orders"), "prices", 1.684331, degrees: 1)
-  expect model.test_prediction(["prices", "promo"], "orders").numerator_degrees == 3
   expect model.prediction_tests().map(test => test.causes[0]) == ["orders", "prices"]
+}
+
+test "the shop's prices and promotion, tested together" {
+  test = full_shop().fit(1).test_prediction(["prices", "promo"], "orders")
+  expect test.numerator_degrees == 3 and test.denominator_degrees == 12
+  expect_rounded([test.statistic, test.p_value], [13.336481, 0.000396])
 }
 
 test "a shock to the shop's prices" {
@@ -66,6 +71,13 @@ test "one fit of the shop serves two plans" {
   }
 }
 
+test "how the shop's forecast errors move together, and what they're due to" {
+  model = full_shop().fit(1)
+  forecast = model.forecast_with(3, promo_plan([0.0, 1.0, 0.0]))
+  expect_rounded(forecast.covariance("orders", "prices"), [0.383755, 0.402199, 0.356505])
+  expect_rounded(model.error_shares(3).path("orders", "prices"), [0.084151, 0.583676, 0.587196])
+}
+
 test "a plan that's too short, too long, not finite or not given is refused, naming the input" {
   model = full_shop().fit(1)
   expect model.forecast_with(3, promo_plan([0.0, 1.0])) fails :wrong_plan_length(PlanLength {
@@ -97,6 +109,28 @@ test "one more unit of the shop's promotion" {
   ])
   totals = model.order.map(series => model.long_run().input_effect("promo", series))
   expect_rounded(totals, [0.723640, -0.323796])
+}
+
+test "the shop with only a promotion, whose delay is longer than the lag" {
+  model = shop(inputs: [promo(delay: 3)]).fit(2)
+  expect model.rows == Rows { first: 3, count: 19 }
+  path = model.forecast_with(5, promo_plan([1.0, 0.0, 0.0, 0.0, 1.0])).path("orders")
+  means = path.map(each => each.mean)
+  expect_rounded(means, [72.255250, 57.025621, 56.294652, 62.639814, 69.981943])
+  totals = model.cumulative_input_response("promo", "prices", 5)
+  expect_rounded(totals, [-0.046029, 2.453565, 2.210403, 1.596855, 1.305486])
+  expect_rounded([model.long_run().input_effect("promo", "prices")], [-0.021508])
+}
+
+test "the shop with only a constant, and prices first in the order" {
+  model = shop(order: ["prices", "orders"]).fit(2)
+  totals = model.cumulative_responses(3).path(shock: "orders", series: "prices")
+  expect totals[0].bits() == 0
+  expect_rounded(totals[1..], [1.577755, 1.508930])
+
+  cut = model.sized_shock("prices", -2.0)
+  expect_rounded([cut.size, cut.long_run().effect("orders")], [-1.940520, -16.627697])
+  expect_rounded(cut.cumulative_responses(3).path("orders"), [-6.431225, -9.254905, -9.044439])
 }
 
 test "the sizes of the shop's sized shocks" {

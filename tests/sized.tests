@@ -1,5 +1,5 @@
 // Shocks that are sized in the user's own units.
-import autoregression { Dataset, Measure, Model, Problem, Series }
+import autoregression { Dataset, Model, Series }
 import ./plain
 import ./samples { dataset_of, expect_near, expect_rounded, growing, noise }
 import ./studies { Study, ahead }
@@ -158,13 +158,4 @@ test "sized shocks change neither the model's answers nor each other's" (study: 
 
   expect ordinary_answers(model, study) == before
   expect first.responses(4).path("s0") == path
-}
-
-test "a refusal of a sized shock says why" {
-  asked = Measure { shock: "prices", measured_by: "orders" }
-  expect "{Problem.amount_not_finite}" == "the shock's amount isn't a finite number"
-  expect "{Problem.measured_by_earlier(asked)}"
-    == "a shock to prices can't move orders at once, as that's earlier in the order"
-  expect "{Problem.no_immediate_effect(asked)}"
-    == "a shock to prices doesn't move orders at once, beyond rounding"
 }

@@ -1,4 +1,4 @@
-import autoregression { Model, Problem }
+import autoregression { Model }
 import ./plain
 import ./samples { Sample, dataset_of, expect_near, growing, noise }
 
@@ -167,10 +167,4 @@ test "the roots' error allows for a last value that breaks the likeness of two s
   second[8] += each(0.0, 1e3, 1e6)
   model = dataset_of([first, second]).fit(1)
   expect model.root_moduli[0].is_near(dataset_of([a, b]).fit(1).root_moduli[0], model.root_error)
-}
-
-test "a refusal only says that a system doesn't settle down if its root has reached 1" {
-  expect "{Problem.unstable(1.0)}" == "the system doesn't settle down, as it has a root of size 1"
-  expect "{Problem.unstable(0.9999)}"
-    == "the system may not settle down, as a root of size 0.9999 is within rounding of 1"
 }

@@ -1,14 +1,9 @@
 // A value that's too wild to fit is named, and isn't taken for a series that follows exactly.
 import autoregression { Dataset, Input, Problem }
 import math { pi }
-import ./samples { Sample, dataset_of, expect_rounded, growing, noise }
-import ./shops { prices, promo, shop }
+import ./samples { Sample, dataset_of, expect_refusal, expect_rounded, growing, marked, noise }
+import ./shops { orders, prices, promo, shop }
 import ./studies { Study }
-
-fn marked(take values: List<F64>, period: Int, mark: F64) -> List<F64> {
-  values[period] = mark
-  values
-}
 
 fn is_about(problem: Problem, name: Str, period: Int) -> Bool {
   "{problem}".starts_with("{name} has a wild value in period {period},")
@@ -39,6 +34,19 @@ test "a wild price that no row uses is named, if it's too wild to fit" {
 test "a wild input is named" {
   inputs = [Input { ..promo(), values: marked(promo().values, 0, 1e20) }]
   expect_wild(shop(inputs: inputs), 1, "promo", 0)
+}
+
+fn shop_marked_in(periods: [Int]) -> Dataset {
+  var charged = prices, ordered = orders
+  for period in periods { (charged[period], ordered[period]) = (1e20, 1e20) }
+  shop(charged, ordered)
+}
+
+test "marks are wild in up to a fifth of the periods, rounded up" {
+  (fifth, lag) = ([3, 7, 11, 15, 19], each(0, 1))
+  message = "prices has a wild value in period 3, too far from its others to fit"
+  expect_refusal(() => shop_marked_in(fifth).fit(lag), message)
+  expect shop_marked_in(fifth + [20]).fit(lag) fails :redundant_series("prices")
 }
 
 type Offset = Int where 0 <= it <= 4
