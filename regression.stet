@@ -6,9 +6,6 @@ part of autoregression
 // long series are never all in memory.
 const block_rows = 256
 
-// Rounding, in the user's data and in the factoring, is taken to be at most this share of a value.
-const rounding = 1e-13
-
 // The periods whose values a regression explains. Periods count from 0.
 pub data Rows { first: Size, count: Size }
 
@@ -148,33 +145,11 @@ fn Dataset.refuse_redundant(self, terms: [Term], triangle: Triangle, rows: Rows)
   fail Problem.redundant_input(@known.inputs[input].name)
 }
 
-// Returns the first such column. `subtracted` has the center of each one after the constant.
-fn first_redundant(triangle: Triangle, subtracted: [F64], rows: Rows) -> Size? {
-  for at, magnified in magnifications(triangle, subtracted.map(center => center.abs() + 2.0)) {
-    if not (magnified * rounding * F64(rows.count).sqrt() < 1.0) { return at + 1 }
-  }
-
-  none
-}
-
 // Returns what was subtracted from each column after the constant, as far as the first `count` that
 // hold series.
 fn centers(known: Known, scales: [Scale], count: Size) -> List<F64> {
   known.terms[1..].map(term => known.scale(term).center)
     + List.filled_by(count, slot => scales[slot % scales.size].center)
-}
-
-// Returns how much rounding is magnified in each of the first few columns after the constant, given
-// their magnitudes.
-//
-// A column of the inverse mixes the terms up to its own into a column of length 1, and their
-// rounding with them. That grows with a series' distance from zero, which is why the diagonal alone
-// won't do.
-fn magnifications(triangle: Triangle, magnitudes: [F64]) -> List<F64> {
-  inverse = triangle.inverse()
-  List.filled_by(magnitudes.size, at => {
-    math.sum_of_pairs(inverse[at + 1][1..], magnitudes[..=at], (mix, size) => mix.abs() * size)
-  })
 }
 
 // Counts the predictors that reach back no further than `lag`.

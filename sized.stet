@@ -93,31 +93,6 @@ pub fn Model.sized_shock(self, shock: Str, amount: F64, measured_by: Str? = none
   }
 }
 
-// Estimates how far rounding could have moved a shock's immediate effect on a later series. An
-// effect of 0 seldom comes out as 0, and dividing by what's left would give a size and a sign that
-// come from rounding alone.
-//
-// The effect is the length of that series' surprise along the shock's direction. Rounding changes
-// the surprise, and also turns the direction.
-fn Model.impact_error(self, shock: Int, series: Int) -> F64 {
-  triangle = @regression.triangle
-  (own, moved) = (@regression.outcome(shock), @regression.outcome(series))
-  errors = @regression.column_errors(centers(@known, @scales, @recent.size + series + 1))
-  of_surprise = errors[moved - 1] + mixed_error(triangle.regress(moved, own), errors)
-  of_direction = mixed_error(triangle.solve(List.filled(own, 0.0) + [1.0]), errors)
-  (of_surprise + of_direction * length_of(triangle.columns[moved][own..]))
-    / F64(@regression.degrees_of_freedom()).sqrt()
-}
-
-// Returns the rounding in a weighted sum of the first few columns. The constant has none.
-fn mixed_error(weights: [F64], errors: [F64]) -> F64 {
-  math.sum_of_pairs(
-    weights[1..],
-    errors[..weights.size - 1],
-    (weight, error) => weight.abs() * error,
-  )
-}
-
 // A number for each series and period. Only a path that's read is refused for an overflow.
 pub type SizedPaths { pub readonly order: List<Text>, paths: List<List<F64>> }
 
