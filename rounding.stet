@@ -79,38 +79,42 @@ fn Regression.root_error(
   dynamics: Dynamics,
 ) -> F64 {
   errors = @column_errors(subtracted)
-  of_entries = @transition_error(errors[..@outcome(0) - 1], recent, dynamics)
-  of_roots = @error_within_margin(roots, of_entries)
+  lone = @transition_error(errors[..@outcome(0) - 1], recent, dynamics)
 
-  // If only the margin leaves the system in doubt, another form of it may settle the matter.
-  is_in_doubt = settles(roots, of_entries) and not settles(roots, of_roots)
-  if is_in_doubt and @companion_settles(errors, dynamics) { of_entries } else { of_roots }
+  // A root that stands alone moves about as far as the transition's entries do. That estimate is
+  // enough if there are no roots, or if it already leaves the system in doubt.
+  if roots.moduli.is_empty() or could_reach_one(roots, lone) { return lone }
+
+  // Roots that nearly coincide move further, so it's usually this larger estimate that's given.
+  clustered = @clustered_error(roots, lone)
+
+  // The exception is when it raises a doubt that another form of the same system clears.
+  if could_reach_one(roots, clustered) and @is_companion_stable(errors, dynamics) { return lone }
+  clustered
 }
 
-fn settles(roots: Spectrum, error: F64) -> Bool {
-  roots.moduli.all(modulus => modulus + error < 1.0)
+fn could_reach_one(roots: Spectrum, error: F64) -> Bool {
+  not roots.moduli.all(modulus => modulus + error < 1.0)
 }
 
-// Returns the error of a matrix's roots, given that of its entries.
+// Returns the error of a matrix's roots, given that of one that stands alone. The roots have to be
+// inside the unit circle.
 //
-// A root that stands alone moves about as far as the entries do. But n roots that nearly coincide
-// move by about the nth root of that, and the ones that were found can all be inside the unit
-// circle when a true one isn't. So this also asks what share of the matrix's margin rounding could
-// use up, and allows that share of the way from the largest root to 1.
-fn Regression.error_within_margin(self, roots: Spectrum, of_entries: F64) -> F64 {
-  if roots.moduli.is_empty() or not settles(roots, of_entries) { return of_entries }
-
+// n roots that nearly coincide move by about the nth root of the lone error, and the ones that were
+// found can all be inside the circle when a true one isn't. So this asks what share of the matrix's
+// margin rounding could use up, and allows that share of the way from the largest root to 1.
+fn Regression.clustered_error(self, roots: Spectrum, lone: F64) -> F64 {
   blocks = F64(@rows.count.ceil_div(block_rows))
-  used = of_entries * block_share * blocks.sqrt() / roots.margin()
+  used = lone * block_share * blocks.sqrt() / roots.margin()
 
   // The margin can be 0, and an error of 1 already leaves any root in doubt.
-  max(of_entries, min((1.0 - roots.moduli[0]) * used, 1.0))
+  max(lone, min((1.0 - roots.moduli[0]) * used, 1.0))
 }
 
 // Whether the textbook's companion matrix is stable beyond doubt, with each period's series
 // measured in shocks. Its entries stay modest when a series closely follows a smooth input, which
 // can make the transition's huge, and so leave it almost no margin, however small its roots are.
-fn Regression.companion_settles(self, errors: [F64], dynamics: Dynamics) -> Bool {
+fn Regression.is_companion_stable(self, errors: [F64], dynamics: Dynamics) -> Bool {
   size = @lag * @series_count
   surprises = @residuals(@lag)
 
@@ -131,8 +135,8 @@ fn Regression.companion_settles(self, errors: [F64], dynamics: Dynamics) -> Bool
   })
 
   roots = Spectrum.of(companion) else return false
-  of_entries = greatest(magnifications(@triangle, errors)) * (1.0 + greatest(states.map(length_of)))
-  settles(roots, @error_within_margin(roots, of_entries))
+  lone = greatest(magnifications(@triangle, errors)) * (1.0 + greatest(states.map(length_of)))
+  not (could_reach_one(roots, lone) or could_reach_one(roots, @clustered_error(roots, lone)))
 }
 
 // Estimates how far rounding could have moved the transition's entries. `errors` has the rounding
