@@ -2,7 +2,7 @@
 
 pub module
 
-part dataset, known, regression, rounding, wild, lags, model, dynamics
+part dataset, known, columns, regression, rounding, wild, lags, model, dynamics
 part stability, responses, sized, effects, forecast, prediction
 part proofs/plans
 

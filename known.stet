@@ -145,32 +145,9 @@ fn Known.rows(self, first: Int, count: Size, coming: [List<F64>]) -> List<List<F
   List.filled_by(count, at => @terms.map(term => longer.value(term, first + at)))
 }
 
-// Returns the places of some of the terms among the predictors.
-fn Known.columns_where(self, is_wanted: fn(KnownTerm) -> Bool) -> List<Int> {
-  List.filled_by(@terms.size, at => at).filter(at => is_wanted(@terms[at]))
-}
-
-fn Known.trend_columns(self) -> List<Int> {
-  columns = @columns_where(term => term is :trend)
-  if columns.is_empty() { fail Problem.no_trend }
-  columns
-}
-
-fn Known.season_columns(self) -> List<Int> {
-  columns = @columns_where(term => term is :season(_))
-  if columns.is_empty() { fail Problem.no_seasons }
-  columns
-}
-
 // Returns the place of an input in the list.
 fn Known.input_position(self, name: Str) -> Int {
   @inputs.find_where(input => input.name == name) else fail Problem.unknown_input(name)
-}
-
-// They're in order of delay.
-fn Known.input_columns(self, name: Str) -> List<Int> {
-  wanted = @input_position(name)
-  @columns_where(term => term is :input(at, _) and at == wanted)
 }
 
 // A term has this scaled value in a period.

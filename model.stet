@@ -16,6 +16,7 @@ pub type Model {
   scales: List<Scale>,
   known: Known,
   regression: Regression,
+  column_errors: List<F64>,
   dynamics: Dynamics,
 
   // The predictors of the first period after the data, but for the known terms.
@@ -46,19 +47,23 @@ pub fn Dataset.fit(self, lag: Size) -> Model fails Problem {
 
   regression = @regress(lag)
   dynamics = Dynamics.of(regression)
-  past = @terms(lag).filter(term => term.delay > 0)
-  recent = past.map(term => @scaled[term.series][@periods - term.delay])
+  recent = regression.columns.filter_map(column => match column.source {
+    :series(series, delay) if delay > 0 => some(@scaled[series][@periods - delay])
+    else => none
+  })
+
   roots = dynamics.roots()
-  subtracted = centers(@known, @scales, recent.size + @order.size)
+  column_errors = regression.column_errors()
   Model {
     order: @order,
     lag,
     rows: regression.rows,
     root_moduli: roots.moduli,
-    root_error: finite(regression.root_error(roots, subtracted, recent, dynamics)),
+    root_error: finite(regression.root_error(roots, column_errors, recent, dynamics)),
     scales: @scales,
     known: @known.since(@periods),
     regression,
+    column_errors,
     dynamics,
     recent,
   }
@@ -70,7 +75,9 @@ pub fn Model.constant(self, series: Str) -> F64 fails Problem {
 
   at = position(@order, series)
   weights = @regression.weights(at)
-  shift = math.dot(weights[1..], centers(@known, @scales, @recent.size))
+
+  // The other predictors were centered, which moved part of them into the constant.
+  shift = math.dot(weights[1..], @regression.centers()[1..weights.size])
   finite(@scales[at].level(weights[0] - shift))
 }
 
@@ -78,43 +85,35 @@ pub fn Model.constant(self, series: Str) -> F64 fails Problem {
 pub fn Model.trend(self, series: Str) -> F64 fails Problem {
   claim if succeeds { result.is_finite() }
 
-  @known_weights(@known.trend_columns(), series)[0]
+  @weights_at(@regression.trend_places(), series)[0]
 }
 
 // Returns each season's offset from season 0 in a series' equation, starting with that one's own 0.
 pub fn Model.season_offsets(self, series: Str) -> List<F64> fails Problem {
   claim if succeeds { are_finite(result) }
 
-  [0.0] + @known_weights(@known.season_columns(), series)
+  [0.0] + @weights_at(@regression.season_places(), series)
 }
 
 // Returns the weights of an input's values in the effect's equation, from the same period back.
 pub fn Model.input_coefficients(self, input: Str, effect: Str) -> List<F64> fails Problem {
   claim if succeeds { are_finite(result) }
 
-  @known_weights(@known.input_columns(input), effect)
-}
-
-// Returns the weights of some of the known terms in a series' equation, in the user's units.
-fn Model.known_weights(self, columns: [Int], series: Str) -> List<F64> {
-  to = position(@order, series)
-  weights = @regression.weights(to)
-  columns.map(column => {
-    exponent = @scales[to].exponent - @known.scale(@known.terms[column]).exponent
-    finite(weights[column].ldexp(exponent))
-  })
+  @weights_at(@regression.input_places(@known.input_position(input)), effect)
 }
 
 // Returns the weights of the cause's past values in the effect's equation, from one period back.
 pub fn Model.coefficients(self, cause: Str, effect: Str) -> List<F64> fails Problem {
   claim if succeeds { are_finite(result) }
 
-  from = position(@order, cause)
-  to = position(@order, effect)
-  exponent = @scales[to].exponent - @scales[from].exponent
+  @weights_at(@regression.past_places(position(@order, cause)), effect)
+}
+
+// Returns the weights of some of the predictors in a series' equation, in the user's units.
+fn Model.weights_at(self, places: [Int], series: Str) -> List<F64> {
+  to = position(@order, series)
   weights = @regression.weights(to)
-  List.filled_by(
-    @lag,
-    back => finite(weights[@regression.predictor(from, back + 1)].ldexp(exponent)),
-  )
+  places.map(at => {
+    finite(weights[at].ldexp(@scales[to].exponent - @regression.columns[at].scale.exponent))
+  })
 }

@@ -21,10 +21,10 @@ pub fn Model.test_prediction(self, causes: [Text], effect: Str) -> PredictionTes
   refuse_repeats(causes)
   var dropped = List<Int>()
   for cause in causes {
-    if @known.inputs.any(input => input.name == cause) {
-      dropped.extend(@known.input_columns(cause))
+    if @known.inputs.find_where(input => input.name == cause) is some(input) {
+      dropped.extend(@regression.input_places(input))
     } else {
-      dropped.extend(@regression.past_of(position(@order, cause)))
+      dropped.extend(@regression.past_places(position(@order, cause)))
     }
   }
 
@@ -35,7 +35,7 @@ pub fn Model.test_prediction(self, causes: [Text], effect: Str) -> PredictionTes
 pub fn Model.test_trend(self, effect: Str) -> PredictionTest fails Problem {
   claim if succeeds { result.statistic.is_finite() and result.p_value.is_finite() }
 
-  @test_dropping(@known.trend_columns(), ["trend"], effect)
+  @test_dropping(@regression.trend_places(), ["trend"], effect)
 }
 
 // Tests whether the seasons, taken together, help predict the effect. The test's cause is
@@ -43,7 +43,7 @@ pub fn Model.test_trend(self, effect: Str) -> PredictionTest fails Problem {
 pub fn Model.test_seasons(self, effect: Str) -> PredictionTest fails Problem {
   claim if succeeds { result.statistic.is_finite() and result.p_value.is_finite() }
 
-  @test_dropping(@known.season_columns(), ["seasons"], effect)
+  @test_dropping(@regression.season_places(), ["seasons"], effect)
 }
 
 // Compares the effect's equation with one that leaves out these predictors.
@@ -81,17 +81,12 @@ pub fn Model.prediction_tests(self) -> List<PredictionTest> fails Problem {
   effects = List.filled_by(@order.size, to => to)
   for from, cause in @order {
     // One fit without the cause serves all its effects.
-    for to, gain in @regression.explained_only_by(@regression.past_of(from), effects) {
+    for to, gain in @regression.explained_only_by(@regression.past_places(from), effects) {
       if from != to { tests.push(@test_gain(gain, @lag, [cause], to)) }
     }
   }
 
   tests
-}
-
-// Returns the columns of a series' past values.
-fn Regression.past_of(self, series: Int) -> List<Int> {
-  List.filled_by(@lag, back => @predictor(series, back + 1))
 }
 
 // Returns how much each effect's sum of squared residuals would grow without these predictors.

@@ -12,12 +12,15 @@ pub data Rows { first: Size, count: Size }
 // Returns the period after the last row.
 fn Rows.end(self) -> Int { @first + @count }
 
-// The columns are the known terms, every series one period back, every series two periods back, and
-// so on up to `lag`. Those are the predictors. Last comes every series in the row's own period.
-type Regression { lag: Size, known_count: Size, series_count: Size, rows: Rows, triangle: Triangle }
-
-// A series as it was `delay` periods before a row's own.
-type Term { series: Int, delay: Int }
+// The triangle has one column for each of `columns`, which columns.stet describes.
+type Regression {
+  columns: List<Column>,
+  lag: Size,
+  known_count: Size,
+  series_count: Size,
+  rows: Rows,
+  triangle: Triangle,
+}
 
 // Returns the longest lag that there are enough periods for. Each step of lag adds a predictor
 // for every series, and past the longest delay it uses up a row. There also has to be a row to
@@ -42,27 +45,35 @@ fn Dataset.regress(self, lag: Size) -> Regression {
   }
 
   first = max(lag, @known.longest_delay)
-  rows = Rows { first, count: @periods - first }
-  terms = @terms(lag)
-  triangle = @factor(terms, rows.first)
-  @refuse_redundant(terms, triangle, rows)
-  Regression { lag, known_count: @known.terms.size, series_count: @order.size, rows, triangle }
+  columns = @columns(lag)
+  triangle = @factor(columns, first)
+  regression = Regression {
+    columns,
+    lag,
+    known_count: @known.terms.size,
+    series_count: @order.size,
+    rows: Rows { first, count: @periods - first },
+    triangle,
+  }
+
+  @refuse_redundant(regression)
+  regression
 }
 
-// Returns the triangle of the known terms and these ones, over the periods from `first` on.
-fn Dataset.factor(self, terms: [Term], first: Size) -> Triangle {
-  proved require first <= @periods and @can_reach(terms, first)
+// Returns the triangle of these columns, over the periods from `first` on.
+fn Dataset.factor(self, columns: [Column], first: Size) -> Triangle {
+  proved require @can_reach(columns, first)
 
-  claim @fills(result.absorbed, terms, first, @periods)
+  claim @fills(result.absorbed, columns, first, @periods)
 
-  var triangle = Triangle(@known.terms.size + terms.size)
+  var triangle = Triangle(columns.size)
   var start = first
   while start < @periods {
     // The triangle has taken in every row before `start`, and no other.
-    invariant first <= start <= @periods and @fills(triangle.absorbed, terms, first, start)
+    invariant first <= start <= @periods and @fills(triangle.absorbed, columns, first, start)
 
     end = min(start + block_rows, @periods)
-    triangle.absorb(@block(terms, start, end))
+    triangle.absorb(@block(columns, start, end))
     start = end
   }
 
@@ -70,39 +81,38 @@ fn Dataset.factor(self, terms: [Term], first: Size) -> Triangle {
 }
 
 // Returns the rows of the periods from `start` up to `end`, column by column.
-fn Dataset.block(self, terms: [Term], start: Int, end: Int) -> List<List<F64>> {
-  proved require start <= end <= @periods and @can_reach(terms, start)
+fn Dataset.block(self, columns: [Column], start: Int, end: Int) -> List<List<F64>> {
+  proved require start <= end <= @periods and @can_reach(columns, start)
 
-  claim @fills(result, terms, start, end)
+  claim @fills(result, columns, start, end)
 
-  var block =
-    @known.terms.map(term => List.filled_by(end - start, row => @known.value(term, start + row)))
-  for term in terms {
-    block.push(copy @scaled[term.series][start - term.delay..end - term.delay])
-  }
-
-  block
+  columns.map(column => match column.source {
+    :known(term) => List.filled_by(end - start, row => @known.value(term, start + row))
+    :series(series, delay) => copy @scaled[series][start - delay..end - delay]
+  })
 }
 
-// The columns are the known terms and these ones, over the periods from `start` up to `end`.
-spec fn Dataset.fills(self, columns: [List<F64>], terms: [Term], start: Int, end: Int) -> Bool {
+// The block holds these columns' values, over the periods from `start` up to `end`.
+spec fn Dataset.fills(self, block: [List<F64>], columns: [Column], start: Int, end: Int) -> Bool {
   end <= @periods
-    and @can_reach(terms, start)
-    and columns.size == @known.terms.size + terms.size
-    and (every column in columns { column.size == end - start })
-    and (every at, term in @known.terms {
-      every row, value in columns[at] { @known.gives(term, start + row, value) }
-    })
-    and every at, term in terms {
-      every row, value in columns[@known.terms.size + at] {
-        identical(value, @scaled[term.series][start + row - term.delay])
+    and @can_reach(columns, start)
+    and block.size == columns.size
+    and (every values in block { values.size == end - start })
+    and every at, column in columns {
+      every row, value in block[at] {
+        match column.source {
+          :known(term) => @known.gives(term, start + row, value)
+          :series(series, delay) => identical(value, @scaled[series][start + row - delay])
+        }
       }
     }
 }
 
-// Each term has a value in period `start`.
-spec fn Dataset.can_reach(self, terms: [Term], start: Int) -> Bool {
-  every term in terms { 0 <= term.series < @order.size and 0 <= term.delay <= start }
+// Period `start` isn't past the data's end, and every series' column has a value for it.
+spec fn Dataset.can_reach(self, columns: [Column], start: Int) -> Bool {
+  start <= @periods and every column in columns {
+    if column.source is :series(series, delay) { 0 <= series < @order.size and delay <= start }
+  }
 }
 
 // The regression has one row for each period from `first` on, and no other. Each row holds the
@@ -110,58 +120,26 @@ spec fn Dataset.can_reach(self, terms: [Term], start: Int) -> Bool {
 spec fn Regression.explains(self, dataset: Dataset, first: Int) -> Bool {
   @rows.first == first
     and @rows.count == dataset.periods - first
-    and dataset.fills(@triangle.absorbed, dataset.terms(@lag), first, dataset.periods)
+    and identical(@columns, dataset.columns(@lag))
+    and dataset.fills(@triangle.absorbed, @columns, first, dataset.periods)
 }
 
-// Returns what's in each column after the known terms.
-fn Dataset.terms(self, lag: Size) -> List<Term> {
-  // Every series is there once for each delay up to `lag`, and its own period comes last.
-  claim result.size == (lag + 1) * @order.size
-  claim every at, term in result {
-    0 <= term.series < @order.size
-      and 0 <= term.delay <= lag
-      and at == (if term.delay == 0 { lag } else { term.delay - 1 }) * @order.size + term.series
-  }
-
-  count = @order.size
-  List.filled_by((lag + 1) * count, at => {
-    Term { series: at % count, delay: if at < lag * count { at / count + 1 } else { 0 } }
-  })
-}
-
-// Refuses a term that the ones before it explain so well that what's left could be rounding. Its
+// Refuses a column that the ones before it explain so well that what's left could be rounding. Its
 // weights, or its shock, would mean nothing.
-fn Dataset.refuse_redundant(self, terms: [Term], triangle: Triangle, rows: Rows) {
-  proved require rows.first <= @periods and @can_reach(terms, rows.first)
+fn Dataset.refuse_redundant(self, regression: Regression) {
+  proved require @can_reach(regression.columns, regression.rows.first)
 
-  column = first_redundant(triangle, centers(@known, @scales, terms.size), rows) else return
-  if @wild_cause(terms, triangle, rows, column) is some(at) { fail Problem.wild_value(at) }
-  if column >= @known.terms.size {
-    fail Problem.redundant_series(@order[terms[column - @known.terms.size].series])
+  redundant =
+    first_redundant(regression.triangle, regression.centers(), regression.rows) else return
+  if @wild_cause(regression, redundant) is some(at) { fail Problem.wild_value(at) }
+  match regression.columns[redundant].source {
+    :series(series, _) => fail Problem.redundant_series(@order[series])
+    :known(:input(input, _)) => fail Problem.redundant_input(@known.inputs[input].name)
+
+    // With a row for each coefficient, the trend and the seasons can always be told apart.
+    :known(_) => panic("only inputs and series can be redundant")
   }
-
-  // With a row for each coefficient, the trend and the seasons can always be told apart.
-  :input(input, _) = @known.terms[column] else panic("only inputs and series can be redundant")
-  fail Problem.redundant_input(@known.inputs[input].name)
 }
-
-// Returns what was subtracted from each column after the constant, as far as the first `count` that
-// hold series.
-fn centers(known: Known, scales: [Scale], count: Size) -> List<F64> {
-  known.terms[1..].map(term => known.scale(term).center)
-    + List.filled_by(count, slot => scales[slot % scales.size].center)
-}
-
-// Counts the predictors that reach back no further than `lag`.
-fn Regression.predictor_count(self, lag: Size) -> Int { @known_count + lag * @series_count }
-
-// Returns the column of a series, `delay` periods back.
-fn Regression.predictor(self, series: Int, delay: Int) -> Int {
-  @known_count + (delay - 1) * @series_count + series
-}
-
-// Returns the column of a series in the row's own period.
-fn Regression.outcome(self, series: Int) -> Int { @predictor_count(@lag) + series }
 
 fn Regression.degrees_of_freedom(self) -> Int { @rows.count - @predictor_count(@lag) }
 

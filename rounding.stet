@@ -1,5 +1,5 @@
 // Estimates how far rounding could have moved a fit's numbers. These estimates decide whether a
-// term is redundant, whether a shock moves a series at once, and whether a root could reach 1.
+// column is redundant, whether a shock moves a series at once, and whether a root could reach 1.
 
 part of autoregression
 
@@ -15,42 +15,34 @@ const level_rounding = 1e-15
 // the real rounding was never a twentieth of that.
 const block_share = 0.01
 
-// Returns the rounding in each of the first few columns after the constant, given their centers.
-fn Regression.column_errors(self, subtracted: [F64]) -> List<F64> {
-  List.filled_by(subtracted.size, at => {
-    level = subtracted[at].abs() * F64(@rows.count).sqrt()
-    rounding * length_of(@triangle.columns[at + 1]) + level_rounding * level
+// Returns the rounding in each column.
+fn Regression.column_errors(self) -> List<F64> {
+  List.filled_by(@columns.size, at => {
+    level = @columns[at].scale.center.abs() * F64(@rows.count).sqrt()
+    rounding * length_of(@triangle.columns[at]) + level_rounding * level
   })
 }
 
-// Returns the rounding in a weighted sum of the first few columns. The constant has none.
+// Returns the rounding in a weighted sum of the first few columns. The constant is exact, so it's
+// left out.
 fn mixed_error(weights: [F64], errors: [F64]) -> F64 {
-  math.sum_of_pairs(
-    weights[1..],
-    errors[..weights.size - 1],
-    (weight, error) => weight.abs() * error,
-  )
+  math.sum_of_pairs(weights[1..], errors[1..weights.size], (weight, error) => weight.abs() * error)
 }
 
-// Returns how much rounding is magnified in each of the first few columns after the constant, given
-// their magnitudes.
+// Returns how much rounding is magnified in each of the first few columns, given their magnitudes.
 //
-// A column of the inverse mixes the terms up to its own into a column of length 1, and their
-// rounding with them. That grows with a series' distance from zero, which is why the diagonal alone
-// won't do.
+// A column of the inverse mixes the columns up to its own into one of length 1, and their rounding
+// with them. That grows with a series' distance from zero, which is why the diagonal alone won't
+// do.
 fn magnifications(triangle: Triangle, magnitudes: [F64]) -> List<F64> {
-  inverse = triangle.inverse()
-  List.filled_by(magnitudes.size, at => mixed_error(inverse[at + 1], magnitudes))
+  triangle.inverse()[..magnitudes.size].map(mix => mixed_error(mix, magnitudes))
 }
 
-// Returns the first column that the ones before it explain so well that what's left could be
-// rounding. `subtracted` has the center of each one after the constant.
-fn first_redundant(triangle: Triangle, subtracted: [F64], rows: Rows) -> Size? {
-  for at, magnified in magnifications(triangle, subtracted.map(center => center.abs() + 2.0)) {
-    if not (magnified * rounding * F64(rows.count).sqrt() < 1.0) { return at + 1 }
-  }
-
-  none
+// Returns the place of the first column that the ones before it explain so well that what's left
+// could be rounding.
+fn first_redundant(triangle: Triangle, centers: [F64], rows: Rows) -> Size? {
+  magnifications(triangle, centers.map(center => center.abs() + 2.0))
+    .find_where(magnified => not (magnified * rounding * F64(rows.count).sqrt() < 1.0))
 }
 
 // Estimates how far rounding could have moved a shock's immediate effect on a later series. An
@@ -61,25 +53,24 @@ fn first_redundant(triangle: Triangle, subtracted: [F64], rows: Rows) -> Size? {
 // the surprise, and also turns the direction.
 fn Model.impact_error(self, shock: Int, series: Int) -> F64 {
   triangle = @regression.triangle
+  errors = @column_errors
   (own, moved) = (@regression.outcome(shock), @regression.outcome(series))
-  errors = @regression.column_errors(centers(@known, @scales, @recent.size + series + 1))
-  of_surprise = errors[moved - 1] + mixed_error(triangle.regress(moved, own), errors)
+  of_surprise = errors[moved] + mixed_error(triangle.regress(moved, own), errors)
   of_direction = mixed_error(triangle.solve(List.filled(own, 0.0) + [1.0]), errors)
   (of_surprise + of_direction * length_of(triangle.columns[moved][own..]))
     / F64(@regression.degrees_of_freedom()).sqrt()
 }
 
-// Estimates how far rounding could have moved a root that's near 1. `subtracted` has the center of
-// each column after the constant.
+// Estimates how far rounding could have moved a root that's near 1. `errors` has the rounding in
+// each column.
 fn Regression.root_error(
   self,
   roots: Spectrum,
-  subtracted: [F64],
+  errors: [F64],
   recent: [F64],
   dynamics: Dynamics,
 ) -> F64 {
-  errors = @column_errors(subtracted)
-  lone = @transition_error(errors[..@outcome(0) - 1], recent, dynamics)
+  lone = @transition_error(errors[..@predictor_count(@lag)], recent, dynamics)
 
   // A root that stands alone moves about as far as the transition's entries do. That estimate is
   // enough if there are no roots, or if it already leaves the system in doubt.
@@ -120,13 +111,11 @@ fn Regression.is_companion_stable(self, errors: [F64], dynamics: Dynamics) -> Bo
 
   // Each of these states has one shock's surprise at one delay, and nothing else.
   states = List.filled_by(size, at => {
-    (back, shock) = (at / @series_count, at % @series_count)
-    var predictors = List.filled(@predictor_count(@lag), 0.0)
-    for series in 0..@series_count {
-      predictors[@predictor(series, back + 1)] = surprises.entry(shock, series)
-    }
-
-    @triangle.coordinates(predictors)
+    (wanted, shock) = (at / @series_count + 1, at % @series_count)
+    @triangle.coordinates(@columns[..@predictor_count(@lag)].map(column => match column.source {
+      :series(series, delay) if delay == wanted => surprises.entry(shock, series)
+      else => 0.0
+    }))
   })
 
   companion = List.filled_by(size, at => {
@@ -140,7 +129,7 @@ fn Regression.is_companion_stable(self, errors: [F64], dynamics: Dynamics) -> Bo
 }
 
 // Estimates how far rounding could have moved the transition's entries. `errors` has the rounding
-// of each predictor after the constant.
+// in each predictor.
 //
 // The transition is made of the predictors in the triangle's coordinates, so it has their rounding,
 // as magnified by series that are nearly alike or far from zero. Its entries are at most 1, but for
@@ -152,14 +141,14 @@ fn Regression.transition_error(self, errors: [F64], recent: [F64], dynamics: Dyn
 
 // Known terms that change can make the transition large in any period, and not just the last, as
 // when an input foretells a series. So this adds up the three ways in which rounding moves a
-// least-squares fit. `errors` has the rounding of each predictor after the constant.
+// least-squares fit. `errors` has the rounding in each predictor.
 fn Regression.driven_transition_error(self, errors: [F64], dynamics: Dynamics) -> F64 {
   if @lag == 0 { return 0.0 }
   first = @known_count
 
   // What's explained has rounding of its own, which is large if an input explains a wild value.
   outcomes = @triangle.columns[@outcome(0)..].map(column => rounding * length_of(column))
-  of_outcomes = magnifications(@triangle, @shifted([0.0] + errors, outcomes)[1..])
+  of_outcomes = magnifications(@triangle, @shifted(errors, outcomes))
 
   // The predictors' rounding is multiplied by their weights in each entry of the next state.
   of_weights = List.filled_by(dynamics.transition.size - first, at => {
@@ -169,9 +158,9 @@ fn Regression.driven_transition_error(self, errors: [F64], dynamics: Dynamics) -
   // It also lets some of the residuals into the fit.
   residuals = greatest(dynamics.shocked.map(length_of)) * F64(@degrees_of_freedom()).sqrt()
   of_predictors = magnifications(@triangle, errors)
-  greatest(of_outcomes[first - 1..])
+  greatest(of_outcomes[first..])
     + greatest(of_weights)
-    + greatest(of_predictors[first - 1..]) * residuals
+    + greatest(of_predictors[first..]) * residuals
 }
 
 fn greatest(sizes: [F64]) -> F64 {

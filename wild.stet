@@ -1,4 +1,4 @@
-// Finds out whether a term only seems redundant because a wild value has drowned the others.
+// Finds out whether a column only seems redundant because a wild value has drowned the others.
 
 part of autoregression
 
@@ -25,48 +25,44 @@ fn Wild.of(name: Str, scaled: [F64]) -> Wild? {
   none
 }
 
-// Returns the wild value that makes this column seem redundant, if there's one to blame.
-fn Dataset.wild_cause(
-  self,
-  terms: [Term],
-  triangle: Triangle,
-  rows: Rows,
-  column: Size,
-) -> Observation? {
-  proved require rows.first <= @periods and @can_reach(terms, rows.first)
+// Returns the wild value that makes the column at this place seem redundant, if there's one to
+// blame.
+fn Dataset.wild_cause(self, regression: Regression, redundant: Size) -> Observation? {
+  proved require @can_reach(regression.columns, regression.rows.first)
 
+  columns = regression.columns[..=redundant]
   of_inputs = @known.inputs.map(input => Wild.of(input.name, input.scaled))
   of_series = List.filled_by(@order.size, at => Wild.of(@order[at], @scaled[at]))
-  var wilds = @known.terms.map(term => if term is :input(at, _) { of_inputs[at] } else { none })
-  wilds.extend(terms.map(term => of_series[term.series]))
-  wilds.truncate(column + 1)
+  wilds = columns.map(column => match column.source {
+    :known(:input(input, _)) => of_inputs[input]
+    :known(_) => none
+    :series(series, _) => of_series[series]
+  })
 
   // Of the columns that have one, the suspect is the one that weighs most in what cancels.
-  weights = triangle.regress(column, column) + [1.0]
+  weights = regression.triangle.regress(redundant, redundant) + [1.0]
   suspects = List.filled_by(wilds.size, at => at).filter(at => wilds[at] is not none)
   suspect = try suspects.max_by(at => weights[at].abs())
 
   units = wilds.map(wild => wild?.reach else 1.0)
-  subtracted = centers(@known, @scales, terms.size)
-  tamed_centers = List.filled_by(column, at => subtracted[at] / units[at + 1])
-  if @factor_tamed(terms, rows.first, units) is some(tamed) {
-    if first_redundant(tamed, tamed_centers, rows) == column { return none }
+  tamed_centers = List.filled_by(columns.size, at => columns[at].scale.center / units[at])
+  if @factor_tamed(columns, regression.rows.first, units) is some(tamed) {
+    if first_redundant(tamed, tamed_centers, regression.rows) == redundant { return none }
   }
 
   wilds[suspect]?.wildest
 }
 
-// Returns the triangle of the first few columns, in these units. Each row is shrunk until none of
+// Returns the triangle of these columns, each in its unit. Each row is shrunk until none of
 // its values is over 1. That takes away a wild value's sway, and leaves what's exact still exact.
 //
 // Shrunk rows can be alike, so it's none if the others are too few to tell the columns apart.
-fn Dataset.factor_tamed(self, terms: [Term], first: Size, units: [F64]) -> Triangle? {
-  proved require first <= @periods and @can_reach(terms, first)
+fn Dataset.factor_tamed(self, columns: [Column], first: Size, units: [F64]) -> Triangle? {
+  proved require @can_reach(columns, first)
 
   var triangle = Triangle(units.size), tame_rows = 0
   for start in first..@periods by block_rows {
-    var block = @block(terms, start, min(start + block_rows, @periods))
-    block.truncate(units.size)
+    var block = @block(columns, start, min(start + block_rows, @periods))
     for row in 0..block[0].size {
       var share = 1.0
       for at, unit in units { share = min(share, unit / block[at][row].abs()) }
