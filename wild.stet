@@ -30,27 +30,38 @@ fn Wild.of(name: Str, scaled: [F64]) -> Wild? {
 fn Dataset.wild_cause(self, regression: Regression, redundant: Size) -> Observation? {
   proved require @can_reach(regression.columns, regression.rows.first)
 
-  columns = regression.columns[..=redundant]
+  wilds = @wilds_in(regression.columns[..=redundant])
+  suspect = try prime_suspect(wilds, regression.triangle.regress(redundant, redundant) + [1.0])
+  if @stays_redundant(regression, redundant, wilds) { none } else { suspect.wildest }
+}
+
+// Returns what's wild in the series or input of each column, if anything is.
+fn Dataset.wilds_in(self, columns: [Column]) -> List<Wild?> {
   of_inputs = @known.inputs.map(input => Wild.of(input.name, input.scaled))
   of_series = List.filled_by(@order.size, at => Wild.of(@order[at], @scaled[at]))
-  wilds = columns.map(column => match column.source {
+  columns.map(column => match column.source {
     :known(:input(input, _)) => of_inputs[input]
     :known(_) => none
     :series(series, _) => of_series[series]
   })
+}
 
-  // Of the columns that have one, the suspect is the one that weighs most in what cancels.
-  weights = regression.triangle.regress(redundant, redundant) + [1.0]
+// Of the columns that have a wild value, picks the one that weighs most in what cancels.
+fn prime_suspect(wilds: [Wild?], weights: [F64]) -> Wild? {
   suspects = List.filled_by(wilds.size, at => at).filter(at => wilds[at] is not none)
-  suspect = try suspects.max_by(at => weights[at].abs())
+  wilds[try suspects.max_by(at => weights[at].abs())]
+}
 
+// Whether the same column is still the first to be redundant once the wild values are tamed.
+// `wilds` is about the columns up to and including that one.
+fn Dataset.stays_redundant(self, regression: Regression, redundant: Size, wilds: [Wild?]) -> Bool {
+  proved require @can_reach(regression.columns, regression.rows.first)
+
+  columns = regression.columns[..=redundant]
   units = wilds.map(wild => wild?.reach else 1.0)
-  tamed_centers = List.filled_by(columns.size, at => columns[at].scale.center / units[at])
-  if @factor_tamed(columns, regression.rows.first, units) is some(tamed) {
-    if first_redundant(tamed, tamed_centers, regression.rows) == redundant { return none }
-  }
-
-  wilds[suspect]?.wildest
+  tamed = @factor_tamed(columns, regression.rows.first, units) else return false
+  centers = List.filled_by(columns.size, at => columns[at].scale.center / units[at])
+  first_redundant(tamed, centers, regression.rows) == redundant
 }
 
 // Returns the triangle of these columns, each in its unit. Each row is shrunk until none of
