@@ -50,8 +50,20 @@ fn Regression.shifted(self, predictors: [F64], newest: [F64]) -> List<F64> {
   next
 }
 
-// Returns the state that has these past values, if the constant is the only known term.
-fn Regression.state_after(self, recent: [F64]) -> State { @triangle.coordinates([1.0] + recent) }
+// Whether the study has no trend, seasons or inputs. Then no known term ever changes, so the
+// transition alone takes the system from one period to the next, and forecasts can reach a level.
+//
+// Such a study has its own formulas for forecasts and for the transition's rounding. The general
+// ones would serve it too, but would move the last digits of answers that users already have.
+// tests/last_digits.tests pins both kinds.
+fn Regression.has_only_constant(self) -> Bool { @known_count == 1 }
+
+// Returns the state that has these past values.
+fn Regression.state_after(self, recent: [F64]) -> State {
+  require @has_only_constant()
+
+  @triangle.coordinates([1.0] + recent)
+}
 
 // Returns the transition without the known terms.
 fn Dynamics.feedback(self) -> List<List<F64>> {

@@ -111,8 +111,9 @@ fn KnownInput.planned(self, plan: [Series], first: Int, periods: Size) -> List<F
 
 // `coming` has each input's scaled values for those periods.
 fn Model.forecast_from(self, coming: [List<F64>], periods: Size) -> Forecast {
-  // `drive` would do for both, but it rounds differently, which would move the last digits.
-  means = if @known.is_only_constant() {
+  // With only a constant, the transition is enough. `drive` would do for both kinds of study, but
+  // it rounds differently, and would move the last digits of these forecasts.
+  means = if @regression.has_only_constant() {
     @dynamics.project(@regression.state_after(@recent), periods)
   } else {
     @drive(@recent, @known.rows(@rows.end(), periods, coming))

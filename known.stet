@@ -103,8 +103,6 @@ fn KnownInput.of(input: Input) -> KnownInput {
   KnownInput { name: input.name, scale, scaled: input.values.map(value => scale.scaled(value)) }
 }
 
-fn Known.is_only_constant(self) -> Bool { @terms.size == 1 }
-
 // Returns a term's scaled value.
 fn Known.value(self, term: KnownTerm, period: Int) -> F64 {
   match term {

@@ -130,18 +130,26 @@ fn Regression.is_companion_stable(self, errors: [F64], dynamics: Dynamics) -> Bo
 
 // Estimates how far rounding could have moved the transition's entries. `errors` has the rounding
 // in each predictor.
-//
+fn Regression.transition_error(self, errors: [F64], recent: [F64], dynamics: Dynamics) -> F64 {
+  // With only a constant, a simpler estimate is enough. The other would do for both kinds of study,
+  // but it gives other numbers, and would move this kind's `root_error`.
+  if @has_only_constant() {
+    @constant_only_transition_error(errors, recent)
+  } else {
+    @driven_transition_error(errors, dynamics)
+  }
+}
+
 // The transition is made of the predictors in the triangle's coordinates, so it has their rounding,
 // as magnified by series that are nearly alike or far from zero. Its entries are at most 1, but for
 // what the latest state adds, which is large if the data ends with an outlier.
-fn Regression.transition_error(self, errors: [F64], recent: [F64], dynamics: Dynamics) -> F64 {
-  if @known_count > 1 { return @driven_transition_error(errors, dynamics) }
+fn Regression.constant_only_transition_error(self, errors: [F64], recent: [F64]) -> F64 {
   greatest(magnifications(@triangle, errors)) * (1.0 + length_of(@state_after(recent)))
 }
 
 // Known terms that change can make the transition large in any period, and not just the last, as
 // when an input foretells a series. So this adds up the three ways in which rounding moves a
-// least-squares fit. `errors` has the rounding in each predictor.
+// least-squares fit.
 fn Regression.driven_transition_error(self, errors: [F64], dynamics: Dynamics) -> F64 {
   if @lag == 0 { return 0.0 }
   first = @known_count

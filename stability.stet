@@ -48,7 +48,7 @@ pub fn Model.long_run(self) -> LongRun fails Problem {
     finite(@dynamics.total_response(shock, series, lasting) * @scales[series].unit)
   }))
 
-  means = if @known.is_only_constant() { some(@settled_means(lasting)) } else { none }
+  means = if @regression.has_only_constant() { some(@settled_means(lasting)) } else { none }
   inputs = List.filled_by(@known.inputs.size, input => @input_totals(input, lasting))
   LongRun { order: @order, effects, inputs, means }
 }
