@@ -3,7 +3,7 @@
 pub module
 
 part dataset, known, columns, regression, rounding, wild, lags, model, dynamics
-part stability, long_run, responses, input_responses, sized, forecast, prediction
+part stability, long_run, paths, responses, input_responses, sized, forecast, prediction
 part proofs/plans
 
 import math

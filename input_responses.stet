@@ -19,7 +19,8 @@ pub fn Model.cumulative_input_response(self, input: Str, series: Str, periods: S
   claim if succeeds { result.size == periods and are_finite(result) }
 
   var totals = @input_response(input, series, periods)
-  for period in 1..totals.size { totals[period] = finite(totals[period - 1] + totals[period]) }
+  accumulate(edit totals)
+  refuse_overflow(totals)
   totals
 }
 

@@ -55,7 +55,8 @@ pub fn Model.cumulative_responses(self, periods: Size) -> ShockPaths fails Probl
   var totals = @responses(periods)
   for edit of_shock in totals.paths {
     for edit path in of_shock {
-      for period in 1..path.size { path[period] = finite(path[period - 1] + path[period]) }
+      accumulate(edit path)
+      refuse_overflow(path)
     }
   }
 

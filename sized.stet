@@ -100,7 +100,9 @@ pub type SizedPaths { pub readonly order: List<Text>, paths: List<List<F64>> }
 pub fn SizedPaths.path(self, series: Str) -> List<F64> fails Problem {
   claim if succeeds { are_finite(result) }
 
-  @paths[position(@order, series)].map(value => finite(value))
+  path = @paths[position(@order, series)]
+  refuse_overflow(path)
+  path
 }
 
 // Returns how far the shock moves each series, in that series' units. A path starts with the period
@@ -122,10 +124,7 @@ pub fn SizedShock.cumulative_responses(self, periods: Size) -> SizedPaths {
   claim result.order == @order and result.starts_as(self, periods)
 
   var totals = @responses(periods)
-  for edit path in totals.paths {
-    for period in 1..path.size { path[period] += path[period - 1] }
-  }
-
+  for edit path in totals.paths { accumulate(edit path) }
   totals
 }
 

@@ -1,6 +1,6 @@
 // Each call refuses an answer that's too large for a float, and still gives the ones that aren't.
 import autoregression { Estimate, Model }
-import ./samples { dataset_of }
+import ./samples { ads, dataset_of, noise }
 
 // This fits with a root of 0.999, so each shock adds up to a thousand times its size.
 fn slow_and_huge() -> Model {
@@ -11,6 +11,17 @@ test "a running total can overflow though no response does" {
   expect slow_and_huge().responses(100) succeeds
   expect slow_and_huge().cumulative_responses(10) succeeds
   expect slow_and_huge().cumulative_responses(100) fails :overflow
+}
+
+// One unit of the input adds 1e308, and nine tenths of that is left a period later.
+test "an input's running total can overflow though no response does" {
+  (pushes, errors) = (noise(1, 50), noise(2, 50))
+  var values = List.filled_by(50, at => 1e300 * (pushes[at] + 1e-3 * errors[at]))
+  for at in 1..50 { values[at] += 0.9 * values[at - 1] }
+  model = dataset_of([values], inputs: [ads(pushes.map(push => push * 1e-8))]).fit(1)
+  expect model.input_response("ads", "s0", 2) succeeds
+  expect model.cumulative_input_response("ads", "s0", 1) succeeds
+  expect model.cumulative_input_response("ads", "s0", 2) fails :overflow
 }
 
 test "a stable system's long-run results can overflow" {
