@@ -26,27 +26,23 @@ pub type SizedShock {
   claim @amount.is_finite()
   claim 0 <= @from <= @by < @order.size and @dynamics.impacts.size == @order.size
 
-// The size is amount / impact * 2^exponent. It's kept in parts, since it can be too small for a
-// float when the moves that it causes aren't.
-type Sizing { amount: F64, impact: F64, exponent: Int }
+// The size is numerator / denominator * 2^exponent. It's kept in parts, since it can be too small
+// for a float when the moves that it causes aren't.
+type Sizing { numerator: F64, denominator: F64, exponent: Int }
 
 // `impact` is how far one standard deviation moves the measuring series, which has this scale.
 fn Sizing.of(amount: F64, impact: F64, scale: Scale) -> Sizing {
-  (wanted, wanted_exponent) = amount.frexp()
-  (usual, usual_exponent) = impact.frexp()
-  Sizing {
-    amount: wanted,
-    impact: usual,
-    exponent: wanted_exponent - usual_exponent - scale.exponent,
-  }
+  (numerator, amount_exponent) = amount.frexp()
+  (denominator, impact_exponent) = impact.frexp()
+  Sizing { numerator, denominator, exponent: amount_exponent - impact_exponent - scale.exponent }
 }
 
 // Returns value * 2^exponent times the size. Dividing first turns the impact itself into exactly
 // the amount, which at lag 0 is also the long-run effect.
 fn Sizing.times(self, value: F64, exponent: Int) -> F64 {
   // A fall mustn't turn a 0 into -0, and a shock of 0 moves nothing, however the system grows.
-  if value == 0.0 or @amount == 0.0 { return 0.0 }
-  (value / @impact * @amount).ldexp(@exponent + exponent)
+  if value == 0.0 or @numerator == 0.0 { return 0.0 }
+  (value / @denominator * @numerator).ldexp(@exponent + exponent)
 }
 
 // Sizes a shock so that the series `measured_by` moves by `amount`, in that series' units, in the
