@@ -1,12 +1,26 @@
 import autoregression { Estimate, Forecast }
-import ./plain
 import ./samples { Sample, dataset_of, expect_near, growing }
+import ./studies { Study, ahead }
 
-test "the forecasts and their errors are those of the plain version" (sample: Sample) {
-  forecast = sample.dataset().fit(sample.lag).forecast(6)
-  expected = plain.fit(sample.columns(), sample.lag, first: sample.lag)
-  means = expected.forecast(sample.columns(), 6)
-  for period in 0..6 {
+test "the forecasts and their errors are those of the plain version" (drawn: Study) {
+  study = drawn.each_kind()
+  model = study.fit()
+  forecast = model.forecast_with(ahead, study.plan().reversed())
+  if study.inputs().is_empty() {
+    unplanned = model.forecast(ahead)
+    for series in model.order {
+      expect unplanned.path(series) == forecast.path(series)
+      for other in model.order {
+        expect unplanned.covariance(series, other) == forecast.covariance(series, other)
+      }
+    }
+  } else {
+    expect model.forecast(ahead).path("s0") fails :missing_from_plan("x0")
+  }
+
+  expected = study.plain_fit()
+  means = expected.forecast(study.columns(), ahead, study.extras())
+  for period in 0..ahead {
     covariance = expected.error_covariance(period + 1)
     for i, series in forecast.order {
       estimate = forecast.path(series)[period]

@@ -113,7 +113,7 @@ test "with known terms, no disguise withholds long-run effects from a system tha
   steepness: Steepness,
 ) {
   lag = study.sample.lag
-  if lag == 0 or study.plain_fit(lag).growth_rate() > 0.9 { return }
+  if lag == 0 or study.plain_fit().growth_rate() > 0.9 { return }
   expect with_pattern(study, disguise, steepness, study.columns()).long_run() succeeds
 }
 

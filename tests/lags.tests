@@ -1,19 +1,23 @@
 import autoregression { Criterion, Rows }
 import ./plain
-import ./samples { Sample, dataset_of, expect_near, noise }
+import ./samples { dataset_of, expect_near, noise }
+import ./studies { Study }
 
-test "each score is that of a separate fit on the common rows" (sample: Sample) {
-  columns = sample.columns()
-  comparison = sample.dataset().compare_lags(max_lag: sample.lag)
-  expect comparison.rows == Rows { first: sample.lag, count: columns[0].size - sample.lag }
-  expect comparison.candidates.size == sample.lag + 1
+test "each score is that of a separate fit on the common rows" (drawn: Study) {
+  study = drawn.each_kind()
+  comparison = study.dataset().compare_lags(max_lag: study.sample.lag)
+  first = study.first_row()
+  expect comparison.rows == Rows { first, count: study.periods() - first }
+  expect comparison.candidates.size == study.sample.lag + 1
   for lag, candidate in comparison.candidates {
-    expected = plain.fit(columns, lag, first: sample.lag)
+    expected = plain.fit(study.columns(), lag, first, study.extras())
     rows = F64(expected.rows)
     expect candidate.lag == lag
-    expect_near(candidate.score(:aic), expected.score(penalty: 2.0))
-    expect_near(candidate.score(:bic), expected.score(penalty: rows.ln()))
-    expect_near(candidate.score(:hannan_quinn), expected.score(penalty: 2.0 * rows.ln().ln()))
+    expect_near(candidate.aic, expected.score(penalty: 2.0))
+    expect_near(candidate.bic, expected.score(penalty: rows.ln()))
+    expect_near(candidate.hannan_quinn, expected.score(penalty: 2.0 * rows.ln().ln()))
+    expect candidate.score(:aic) == candidate.aic and candidate.score(:bic) == candidate.bic
+    expect candidate.score(:hannan_quinn) == candidate.hannan_quinn
   }
 }
 

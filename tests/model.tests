@@ -1,19 +1,40 @@
 import autoregression { LagLimit, Model, Rows }
-import ./plain
-import ./samples { Sample, dataset_of, expect_near, noise }
+import ./samples { dataset_of, expect_near, noise }
+import ./studies { Study }
 
-test "the equations are those of the plain version" (sample: Sample) {
-  model = sample.dataset().fit(sample.lag)
-  expected = plain.fit(sample.columns(), sample.lag, first: sample.lag)
-  expect model.rows == Rows { first: sample.lag, count: expected.rows }
+test "the equations are those of the plain version" (drawn: Study) {
+  study = drawn.each_kind()
+  model = study.fit()
+  expected = study.plain_fit()
+  expect model.rows == Rows { first: study.first_row(), count: expected.rows }
   for to, effect in model.order {
     expect_near(model.constant(effect), expected.weights[0][to])
     for from, cause in model.order {
       coefficients = model.coefficients(cause, effect)
-      expect coefficients.size == sample.lag
+      expect coefficients.size == study.sample.lag
       for back, value in coefficients { expect_near(value, expected.slopes(back + 1)[to][from]) }
     }
+
+    var weights = List<F64>()
+    if study.has_trend { weights.push(model.trend(effect)) }
+    if study.seasons is not none { weights.extend(model.season_offsets(effect)[1..]) }
+    for input in study.inputs() { weights.extend(model.input_coefficients(input.name, effect)) }
+    expect weights.size == study.extras().size
+    for at, weight in expected.extra_weights(to) { expect_near(weights[at], weight) }
   }
+}
+
+test "the longest lag is the last with a row for each coefficient and each series" (study: Study) {
+  dataset = study.dataset()
+  count = dataset.order.size
+  delay = study.inputs().map(input => input.delay).max() else 0
+  longest = dataset.longest_lag()
+  for lag in [longest, longest + 1] {
+    coefficients = 1 + study.extras().size + lag * count
+    expect (study.periods() - max(lag, delay) >= coefficients + count) == (lag == longest)
+  }
+
+  expect dataset.fit(longest + 1) fails :lag_too_long(_)
 }
 
 test "the longest lag leaves a spare row for every series" {

@@ -1,15 +1,19 @@
 import autoregression { Dataset, Series }
 import ./plain
 import ./samples { Sample, dataset_of, expect_near, growing, noise }
+import ./studies { Study }
 
-test "the responses and their totals are those of the plain version" (sample: Sample) {
-  model = sample.dataset().fit(sample.lag)
-  expected = plain.fit(sample.columns(), sample.lag, first: sample.lag).responses(8)
+test "the responses and their totals are those of the plain version" (drawn: Study) {
+  study = drawn.each_kind()
+  model = study.fit()
+  expected = study.plain_fit().responses(8)
+  (responses, cumulative) = (model.responses(8), model.cumulative_responses(8))
   for from, shock in model.order {
     for to, series in model.order {
-      path = model.responses(8).path(shock, series)
-      totals = model.cumulative_responses(8).path(shock, series)
+      path = responses.path(shock, series)
+      totals = cumulative.path(shock, series)
       expect path.size == 8 and totals.size == 8
+      expect to >= from or path[0] == 0.0
       for period in 0..8 {
         expect_near(path[period], expected[period][to][from])
         expect_near(totals[period], plain.total(period + 1, at => expected[at][to][from]))

@@ -1,10 +1,12 @@
 import ./plain
-import ./samples { Sample, dataset_of, expect_near, growing, noise }
+import ./samples { dataset_of, expect_near, growing, noise }
+import ./studies { Study }
 
-test "the shares are those of the plain version, and add up to 1" (sample: Sample) {
-  model = sample.dataset().fit(sample.lag)
+test "the shares are those of the plain version, and add up to 1" (drawn: Study) {
+  study = drawn.each_kind()
+  model = study.fit()
   shares = model.error_shares(6)
-  expected = plain.fit(sample.columns(), sample.lag, first: sample.lag)
+  expected = study.plain_fit()
   responses = expected.responses(6)
   for period in 0..6 {
     covariance = expected.error_covariance(period + 1)

@@ -32,7 +32,7 @@ test "a sized shock's numbers are the plain version's, times its size" (
   tenths: Tenths,
 ) {
   model = study.fit()
-  expected = study.plain_fit(model.lag).responses(6)
+  expected = study.plain_fit().responses(6)
   amount = F64(tenths) / 10.0
   for from, shocked in model.order {
     for by in from..model.order.size {

@@ -13,6 +13,14 @@ pub type Delay = Int where 0 <= it <= 3
 
 pub type Seasons = Int where 2 <= it <= 5
 
+pub fn Study.with_only_constant(sample: Sample) -> Study {
+  Study { sample, has_trend: false, seasons: none, delays: [none, none] }
+}
+
+// Studies with only a constant take their own path through the code, and few that are drawn have
+// only that. So this runs the test twice: on the study as drawn, and without its other known terms.
+pub fn Study.each_kind(self) -> Study { each(self, Study.with_only_constant(@sample)) }
+
 // Every study has enough periods for its terms.
 pub fn Study.periods(self) -> Size { 30 + @sample.extra_periods }
 
@@ -91,6 +99,8 @@ pub fn Study.first_row(self) -> Size {
   first
 }
 
-pub fn Study.plain_fit(self, lag: Size) -> plain.Fit {
-  plain.fit(@columns(), lag, @first_row(), @extras())
+pub fn Study.plain_fit_to(self, columns: Matrix) -> plain.Fit {
+  plain.fit(columns, @sample.lag, @first_row(), @extras())
 }
+
+pub fn Study.plain_fit(self) -> plain.Fit { @plain_fit_to(@columns()) }

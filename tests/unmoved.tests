@@ -32,7 +32,7 @@ fn added(values: [F64], weight: F64, other: [F64]) -> List<F64> {
 // its own. The predictors span what they did, so the surprises are mixed in the same way.
 fn with_impact(study: Study, from: Int, by: Int, ratio: F64) -> Matrix {
   var columns = study.columns()
-  impacts = plain.cholesky(study.plain_fit(study.sample.lag).covariance())
+  impacts = plain.cholesky(study.plain_fit().covariance())
   columns[by] = added(columns[by], ratio - impacts[by][from] / impacts[from][from], columns[from])
   columns
 }
