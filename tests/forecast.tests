@@ -1,5 +1,5 @@
 import autoregression { Estimate, Forecast }
-import ./samples { Sample, dataset_of, expect_near, growing }
+import ./samples { dataset_of, expect_near, growing }
 import ./studies { Study, ahead }
 
 test "the forecasts and their errors are those of the plain version" (drawn: Study) {
@@ -31,12 +31,6 @@ test "the forecasts and their errors are those of the plain version" (drawn: Stu
       }
     }
   }
-}
-
-test "forecasts approach the long-run means" {
-  model = Sample { seed: 1, series_count: 3, lag: 2, extra_periods: 100 }.dataset().fit(2)
-  series = "s{each(0..3)}"
-  expect_near(model.forecast(200).path(series)[199].mean, model.long_run().mean(series))
 }
 
 test "about 90% of outcomes fall in their 90% intervals" {

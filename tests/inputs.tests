@@ -1,6 +1,8 @@
 import autoregression { Input, Observation, Shortfall }
-import ./samples { ads, dataset_of, expect_rounded, noise, with_inputs }
+import ./plain
+import ./samples { ads, dataset_of, expect_near, expect_rounded, noise, with_inputs }
 import ./shops { promo, shop }
+import ./studies { Study }
 
 test "an input has to be aligned and finite" {
   expect with_inputs([ads(noise(2, each(0, 29, 31)))]) fails :not_aligned("ads")
@@ -56,4 +58,40 @@ test "an input's effects can overflow, and leave the shocks theirs" {
   expect model.cumulative_input_response("ads", "s0", 1) fails :overflow
   expect model.long_run().input_effect("ads", "s0") fails :overflow
   expect model.long_run().effect("s0", "s0") succeeds
+}
+
+test "an input's effects are those of its weights, passed through the plain version" (
+  study: Study,
+) {
+  model = study.fit()
+  expected = study.plain_fit()
+  count = model.order.size
+  multipliers = expected.multipliers(8)
+  var first = study.extras().size - study.inputs().sum(input => input.delay + 1)
+  for input in study.inputs() {
+    // This has a row for each series, and a column for each delay.
+    weights = plain.matrix(
+      count,
+      input.delay + 1,
+      (series, delay) => expected.extra_weights(series)[first + delay],
+    )
+    first += input.delay + 1
+    for to, series in model.order {
+      moves = List.filled_by(8, period => plain.total(min(period, input.delay) + 1, delay => {
+        plain.product(multipliers[period - delay], weights)[to][delay]
+      }))
+
+      path = model.input_response(input.name, series, 8)
+      totals = model.cumulative_input_response(input.name, series, 8)
+      for period, move in moves {
+        expect_near(path[period], move)
+        expect_near(totals[period], moves[..=period].sum())
+      }
+
+      if model.is_stable() {
+        total = expected.settled(weights)[to].sum()
+        expect_near(model.long_run().input_effect(input.name, series), total, tolerance: 1e-6)
+      }
+    }
+  }
 }

@@ -1,5 +1,16 @@
+import autoregression { PredictionTest }
 import ./plain
 import ./samples { Sample, dataset_of, expect_near, growing, noise }
+import ./studies { Study }
+
+// Expects the F test of one series' equation, between fits that differ by `count` predictors.
+fn expect_refit(actual: PredictionTest, full: plain.Fit, without: plain.Fit, to: Int, count: Int) {
+  degrees = full.rows - full.weights.size
+  expect actual.numerator_degrees == count and actual.denominator_degrees == degrees
+  gain = (without.squares[to][to] - full.squares[to][to]) / F64(count)
+  expect_near(actual.statistic, gain / full.covariance()[to][to])
+  expect_near(actual.p_value, plain.f_tail(actual.statistic, count, degrees))
+}
 
 test "the statistic and p-value are those of refitting without the causes" (
   sample: Sample,
@@ -18,16 +29,49 @@ test "the statistic and p-value are those of refitting without the causes" (
   others = all.filter(at => not is_cause[at]).map(at => columns[at])
   without = plain.fit_on(others, columns, sample.lag, first: sample.lag)
   for to, effect in model.order {
-    actual = model.test_prediction(causes, effect)
-    expect actual.numerator_degrees == causes.size * sample.lag
-    expect actual.denominator_degrees == full.rows - full.weights.size
-    gain = (without.squares[to][to] - full.squares[to][to]) / F64(actual.numerator_degrees)
-    statistic = gain / full.covariance()[to][to]
-    expect_near(actual.statistic, statistic)
-    expect_near(
-      actual.p_value,
-      plain.f_tail(actual.statistic, causes.size * sample.lag, full.rows - full.weights.size),
-    )
+    expect_refit(model.test_prediction(causes, effect), full, without, to, causes.size * sample.lag)
+  }
+}
+
+// Returns the plain version's fit without `count` of the extra terms, from the one at `first` on.
+fn fit_without(study: Study, first: Int, count: Int) -> plain.Fit {
+  extras = study.extras()
+  kept = extras[..first] + extras[first + count..]
+  plain.fit(study.columns(), study.sample.lag, study.first_row(), kept)
+}
+
+test "each known term's test is that of refitting without it" (study: Study) {
+  (model, full) = (study.fit(), study.plain_fit())
+  size = model.order.size
+  expect model.prediction_tests().size == if model.lag == 0 { 0 } else { size * (size - 1) }
+  for to, effect in model.order {
+    var first = 0
+    if study.has_trend {
+      expect_refit(model.test_trend(effect), full, fit_without(study, first, 1), to, count: 1)
+      first += 1
+    } else {
+      expect model.test_trend(effect) fails :no_trend
+    }
+
+    if study.seasons is some(cycle) {
+      count = cycle - 1
+      expect_refit(model.test_seasons(effect), full, fit_without(study, first, count), to, count)
+      first += count
+    } else {
+      expect model.test_seasons(effect) fails :no_seasons
+    }
+
+    names = study.inputs().map(input => input.name)
+    if not names.is_empty() {
+      (test, count) = (model.test_prediction(names, effect), study.extras().size - first)
+      expect_refit(test, full, fit_without(study, first, count), to, count)
+    }
+
+    for input in study.inputs() {
+      (test, count) = (model.test_prediction([input.name], effect), input.delay + 1)
+      expect_refit(test, full, fit_without(study, first, count), to, count)
+      first += count
+    }
   }
 }
 

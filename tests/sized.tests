@@ -103,13 +103,9 @@ test "a sized shock's long-run effects are the plain version's, times its size" 
   tenths: Tenths,
   is_growing: Bool,
 ) {
-  var columns = study.columns()
-  if is_growing {
-    for at, edit value in columns[0] { value += F64(1000).pow(F64(at) / F64(study.periods())) }
-  }
-
+  columns = study.columns_growing_if(is_growing)
   model = study.fit_to(columns)
-  fit = plain.fit(columns, model.lag, study.first_row(), study.extras())
+  fit = study.plain_fit_to(columns)
   expected = fit.settled(plain.cholesky(fit.covariance()))
   for from, shocked in model.order {
     for measured_by in model.order[from..] {

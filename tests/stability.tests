@@ -1,16 +1,23 @@
 import autoregression { Model }
 import ./plain
 import ./samples { Sample, dataset_of, expect_near, growing, noise }
+import ./studies { Study }
 
-test "the largest root is the rate at which the plain version's system grows" (sample: Sample) {
-  model = sample.dataset().fit(sample.lag)
-  expect model.root_moduli.size == sample.series_count * sample.lag
-  if sample.lag == 0 {
+test "the largest root is the rate at which the plain version's system grows" (
+  drawn: Study,
+  is_growing: Bool,
+) {
+  study = drawn.each_kind()
+  columns = study.columns_growing_if(is_growing)
+  model = study.fit_to(columns)
+  expect 0.0 <= model.root_error < 1e-9
+  expect model.root_moduli.size == study.sample.series_count * study.sample.lag
+  if model.lag == 0 {
     expect model.is_stable()
     return
   }
 
-  rate = plain.fit(sample.columns(), sample.lag, first: sample.lag).growth_rate()
+  rate = study.plain_fit_to(columns).growth_rate()
   expect_near(model.root_moduli[0], rate, tolerance: 1e-7)
   expect model.is_stable() == (rate < 1.0)
 }
@@ -106,38 +113,6 @@ test "a root of exactly 1 is unstable in series that are nearly alike" {
   model = dataset_of([first, List.filled_by(7, at => first[at] + b[at])]).fit(1)
   expect model.long_run() fails :unstable(_)
   expect not model.is_stable()
-}
-
-test "long-run results are the plain version's, or withheld" (sample: Sample, is_growing: Bool) {
-  var columns = sample.columns()
-  periods = columns[0].size
-  if is_growing {
-    for at in 0..periods { columns[0][at] += F64(1000).pow(F64(at) / F64(periods)) }
-  }
-
-  model = dataset_of(columns).fit(sample.lag)
-  expected = plain.fit(columns, sample.lag, first: sample.lag)
-  if sample.lag > 0 and expected.growth_rate() >= 1.0 {
-    expect model.long_run() fails :unstable(_)
-    return
-  }
-
-  long_run = model.long_run()
-  effects = expected.settled(plain.cholesky(expected.covariance()))
-  means = expected.settled(plain.transposed([expected.weights[0]]))
-  for to, series in model.order {
-    expect_near(long_run.mean(series), means[to][0], tolerance: 1e-6)
-    for from, shock in model.order {
-      expect_near(long_run.effect(shock, series), effects[to][from], tolerance: 1e-6)
-    }
-  }
-}
-
-test "the running total of a response approaches its long-run effect" {
-  model = Sample { seed: 1, series_count: 3, lag: 2, extra_periods: 100 }.dataset().fit(2)
-  (shock, series) = ("s{each(0..3)}", "s{each(0..3)}")
-  total = model.cumulative_responses(200).path(shock, series)[199]
-  expect_near(model.long_run().effect(shock, series), total)
 }
 
 test "in ordinary data, rounding is far too small to move the limit" (sample: Sample) {

@@ -79,6 +79,16 @@ pub fn Study.columns(self) -> Matrix {
   columns
 }
 
+// If `is_growing`, the first series also grows a thousandfold, which often leaves the fit unstable.
+pub fn Study.columns_growing_if(self, is_growing: Bool) -> Matrix {
+  var columns = @columns()
+  if is_growing {
+    for at, edit value in columns[0] { value += F64(1000).pow(F64(at) / F64(@periods())) }
+  }
+
+  columns
+}
+
 pub fn Study.dataset(self) -> Dataset { @dataset_from(@columns(), @inputs()) }
 
 // Leaves out the inputs' values for the periods ahead.
