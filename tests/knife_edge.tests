@@ -1,7 +1,6 @@
 // Systems on the edge of stability, in forms that make their roots hard to find. Mixing series,
 // adding a level and changing units don't move a least-squares root. They only add rounding.
-import autoregression { Input, Model }
-import ./plain
+import autoregression { Input }
 import ./samples { Sample, dataset_of, growing, noise }
 import ./studies { Study }
 
@@ -11,13 +10,25 @@ type Likeness = Int where 0 <= it <= 10
 // The series are this many digits away from zero, in units of what tells them apart.
 type Level = Int where 0 <= it <= 11
 
-data Disguise { likeness: Likeness, level: Level }
+// Any trend and seasons are added to each series, this many digits above what tells them apart.
+// Their terms take that up, so it doesn't move a root either.
+type Steepness = Int where 0 <= it <= 10
 
-fn Disguise.apply(self, columns: [List<F64>]) -> List<List<F64>> {
+data Disguise { likeness: Likeness, level: Level, steepness: Steepness }
+
+fn Disguise.apply(self, study: Study, columns: [List<F64>]) -> List<List<F64>> {
   share = F64(0.1).powi(@likeness)
   level = share * F64(10).powi(@level)
-  List.filled_by(columns.size, series => List.filled_by(columns[0].size, period => {
-    level + columns[0][period] + if series == 0 { 0.0 } else { share * columns[series][period] }
+  height = F64(10).powi(@steepness - @likeness)
+  List.filled_by(columns.size, series => List.filled_by(study.periods(), period => {
+    var value = level + columns[0][period]
+    if series > 0 { value += share * columns[series][period] }
+    if study.has_trend {
+      value += height * F64((series + 1) * period) / F64(study.periods())
+    }
+
+    if study.seasons is some(cycle) and period % cycle == series { value += height }
+    value
   }))
 }
 
@@ -41,80 +52,41 @@ fn barely_unstable(study: Study, direction: F64) -> List<List<F64>> {
   columns
 }
 
-test "no disguise gets long-run effects from a system that's barely unstable" (
+fn expect_barely_unstable_withheld(study: Study, disguise: Disguise, is_lowered: Bool) {
+  if study.sample.lag == 0 { return }
+  columns = barely_unstable(study, direction: if is_lowered { -1.0 } else { 1.0 })
+  expect study.plain_fit_to(columns).growth_rate() > 1.0 - 1e-9
+
+  // The last value can end up so large that the series are too alike to fit at all.
+  model = study.fit_to(disguise.apply(study, columns)) catch :redundant_series(_) { return }
+  expect model.long_run() fails :unstable(_)
+}
+
+// This check is slow, and a slow test gets fewer draws. With `each_kind`, the two kinds of study
+// would have to share them, so each has its own test.
+test "no disguise gets long-run effects from a barely unstable study with only a constant" (
   sample: Sample,
   disguise: Disguise,
   is_lowered: Bool,
 ) {
-  if sample.lag == 0 { return }
-  study = Study { sample, has_trend: false, seasons: none, delays: [none, none] }
-  columns = barely_unstable(study, direction: if is_lowered { -1.0 } else { 1.0 })
-  expect plain.fit(columns, sample.lag, first: sample.lag).growth_rate() > 1.0 - 1e-9
+  expect_barely_unstable_withheld(Study.with_only_constant(sample), disguise, is_lowered)
+}
 
-  // The last value can end up so large that the series are too alike to fit at all.
-  model = dataset_of(disguise.apply(columns)).fit(sample.lag) catch :redundant_series(_) { return }
-  expect model.long_run() fails :unstable(_)
+test "no disguise gets long-run effects from a barely unstable study with known terms" (
+  study: Study,
+  disguise: Disguise,
+  is_lowered: Bool,
+) {
+  expect_barely_unstable_withheld(study, disguise, is_lowered)
 }
 
 test "no disguise withholds long-run effects from a system that's plainly stable" (
-  sample: Sample,
+  drawn: Study,
   disguise: Disguise,
 ) {
-  if sample.lag == 0 { return }
-  rate = plain.fit(sample.columns(), sample.lag, first: sample.lag).growth_rate()
-  if rate > 0.9 { return }
-  expect dataset_of(disguise.apply(sample.columns())).fit(sample.lag).long_run() succeeds
-}
-
-// The trend and the seasons are added to each series, this many digits above what tells them apart.
-// Their terms take that up, so it doesn't move a root either.
-type Steepness = Int where 0 <= it <= 10
-
-fn with_pattern(
-  study: Study,
-  disguise: Disguise,
-  steepness: Steepness,
-  columns: [List<F64>],
-) -> Model {
-  height = F64(10).powi(steepness - disguise.likeness)
-  var changed = disguise.apply(columns)
-  for series, edit column in changed {
-    for period, edit value in column {
-      if study.has_trend {
-        value += height * F64((series + 1) * period) / F64(study.periods())
-      }
-
-      if study.seasons is some(cycle) and period % cycle == series { value += height }
-    }
-  }
-
-  study.fit_to(changed)
-}
-
-test "with known terms, no disguise gets long-run effects from a system that's barely unstable" (
-  study: Study,
-  disguise: Disguise,
-  steepness: Steepness,
-  is_lowered: Bool,
-) {
-  lag = study.sample.lag
-  if lag == 0 { return }
-  columns = barely_unstable(study, direction: if is_lowered { -1.0 } else { 1.0 })
-  expect plain.fit(columns, lag, study.first_row(), study.extras()).growth_rate() > 1.0 - 1e-9
-
-  model = with_pattern(study, disguise, steepness, columns) catch :redundant_series(_) { return }
-
-  expect model.long_run() fails :unstable(_)
-}
-
-test "with known terms, no disguise withholds long-run effects from a system that's plainly stable" (
-  study: Study,
-  disguise: Disguise,
-  steepness: Steepness,
-) {
-  lag = study.sample.lag
-  if lag == 0 or study.plain_fit().growth_rate() > 0.9 { return }
-  expect with_pattern(study, disguise, steepness, study.columns()).long_run() succeeds
+  study = drawn.each_kind()
+  if study.sample.lag == 0 or study.plain_fit().growth_rate() > 0.9 { return }
+  expect study.fit_to(disguise.apply(study, study.columns())).long_run() succeeds
 }
 
 // The input takes up the last value, whatever it is, and leaves only its rounding.
