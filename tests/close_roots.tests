@@ -53,7 +53,7 @@ type Several = Int where 2 <= it <= 6
 type ShortLag = Int where 1 <= it <= 2
 
 // Each of n roots is the nth root of 10^-digits from the unit circle.
-type Digits = Int where 12 <= it <= 18
+type GapDigits = Int where 12 <= it <= 18
 
 fn gap(count: Int, digits: Int) -> F64 { F64(10).pow(-F64(digits) / F64(count)) }
 
@@ -85,7 +85,7 @@ test "however many series share a root, a long run needs the exact fit to be sta
   seed: u64,
   count: Several,
   lag: ShortLag,
-  digits: Digits,
+  digits: GapDigits,
   is_negative: Bool,
 ) {
   root = (1.0 - gap(count, digits)) * if is_negative { -1.0 } else { 1.0 }
@@ -132,7 +132,7 @@ type Degrees = Int where 0 <= it <= 180
 test "however many lags share a root, a long run needs the exact fit to be stable" (
   pairs: Pairs,
   degrees: Degrees,
-  digits: Digits,
+  digits: GapDigits,
 ) {
   count = if degrees % 180 == 0 { 2 * pairs } else { pairs }
   weights = weights_of(pairs, 1.0 - gap(count, digits), F64(degrees).to_radians())

@@ -51,14 +51,6 @@ test "a coefficient is refused if it's too large, or of an unknown series" {
   expect model.coefficients("s0", "stock") fails :unknown_series("stock")
 }
 
-// The value before the last is the mean of the earlier ones, so the last has no say in the slope.
-test "a wild last value doesn't spoil a slope that doesn't depend on it" {
-  wild = each(1e3, 999_999_999.0, 1e11)
-  values = List.filled_by(600, at => [0.0, 2.0, 1.0][at % 3]) + [wild]
-  slope = dataset_of([values]).fit(1).coefficients("s0", "s0")[0]
-  expect_near(slope, -0.5, tolerance: 1e-15 * wild)
-}
-
 fn noisy_pair() -> Model { dataset_of([noise(1, 15), noise(2, 15)]).fit(2) }
 
 const built_in: Model = noisy_pair() catch _ { panic("noise can be fitted") }

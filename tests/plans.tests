@@ -3,17 +3,19 @@ import ./samples { dataset_of, expect_near, noise }
 import ./studies { Study, ahead }
 
 type Ahead = Int where 0 <= it < ahead
-type Digits = Int where -20 <= it <= 100
+
+// A planned value is 10 to this power.
+type PlanExponent = Int where -20 <= it <= 100
 
 test "changing a plan for one period changes no earlier forecast, and no standard error" (
   study: Study,
   changed: Ahead,
-  digits: Digits,
+  exponent: PlanExponent,
 ) {
   model = study.fit()
   usual = model.forecast_with(ahead, study.plan())
   var plan = study.plan()
-  for edit input in plan { input.values[changed] = F64(10).powi(digits) }
+  for edit input in plan { input.values[changed] = F64(10).powi(exponent) }
   for series in model.order {
     for period, estimate in model.forecast_with(ahead, plan).path(series) {
       before = usual.path(series)[period]

@@ -14,7 +14,7 @@ test "the shop's equation of orders" {
   expect_rounded(model.root_moduli, [0.437227, 0.437227])
 }
 
-fn expect_test(test: PredictionTest, cause: Str, statistic: F64, degrees: Int) {
+fn expect_of_orders(test: PredictionTest, cause: Str, statistic: F64, degrees: Int) {
   expect test.causes == [cause] and test.effect == "orders"
   expect_rounded([test.statistic], [statistic])
   expect test.numerator_degrees == degrees and test.denominator_degrees == 12
@@ -22,10 +22,10 @@ fn expect_test(test: PredictionTest, cause: Str, statistic: F64, degrees: Int) {
 
 test "what helps predict the shop's orders" {
   model = full_shop().fit(1)
-  expect_test(model.test_prediction(["promo"], "orders"), "promo", 16.783076, degrees: 2)
-  expect_test(model.test_trend("orders"), "trend", 7.326825, degrees: 1)
-  expect_test(model.test_seasons("orders"), "seasons", 26.432048, degrees: 3)
-  expect_test(model.test_prediction(["prices"], "orders"), "prices", 1.684331, degrees: 1)
+  expect_of_orders(model.test_prediction(["promo"], "orders"), "promo", 16.783076, degrees: 2)
+  expect_of_orders(model.test_trend("orders"), "trend", 7.326825, degrees: 1)
+  expect_of_orders(model.test_seasons("orders"), "seasons", 26.432048, degrees: 3)
+  expect_of_orders(model.test_prediction(["prices"], "orders"), "prices", 1.684331, degrees: 1)
   expect model.prediction_tests().map(test => test.causes[0]) == ["orders", "prices"]
 }
 

@@ -40,11 +40,11 @@ test "two waves have the same tests, whichever is listed first" {
 const periods = 30
 
 // Each shape but the first is regular to about this many digits.
-type Digits = Int where 5 <= it <= 12
+type RegularDigits = Int where 5 <= it <= 12
 
 type Shape = noisy | wave | climbing | repeating | smoothed | far_from_zero
 
-fn Shape.values(self, seed: u64, digits: Digits) -> List<F64> {
+fn Shape.values(self, seed: u64, digits: RegularDigits) -> List<F64> {
   rough = noise(seed, periods)
   size = F64(10).powi(digits)
   match self {
@@ -117,7 +117,7 @@ fn exact_statistic(kept: [Cause], dropped: [Cause], outcome: [F64]) -> F64 {
 test "every test is that of exact fits with and without its causes, however regular they are" (
   seed: u64,
   shapes: [Shape; 4],
-  digits: Digits,
+  digits: RegularDigits,
   lag: Delay,
   delays: [Delay; 2],
   has_trend: Bool,

@@ -38,20 +38,20 @@ fn with_impact(study: Study, from: Int, by: Int, ratio: F64) -> Matrix {
 }
 
 // Neither of these changes which shocks move a series. Each is a number of digits.
-data Disguise { likeness: Digits, level: Digits }
+data Shrinking { likeness: HiddenDigits, level: HiddenDigits }
 
-type Digits = Int where 0 <= it <= 9
+type HiddenDigits = Int where 0 <= it <= 9
 
 test "no disguise lets a series measure a shock that doesn't move it" (
   drawn: Study,
-  disguises: [Disguise; 3],
+  shrinkings: [Shrinking; 3],
 ) {
   study = of_three_series(drawn)
   (from, by) = each((0, 1), (0, 2), (1, 2))
   var columns = with_impact(study, from, by, ratio: 0.0)
-  for at, disguise in disguises {
-    share = F64(0.1).powi(disguise.likeness)
-    level = share * F64(10).powi(disguise.level)
+  for at, shrinking in shrinkings {
+    share = F64(0.1).powi(shrinking.likeness)
+    level = share * F64(10).powi(shrinking.level)
     columns[at] = columns[at].map(value => level + share * value)
 
     // Adding an earlier series than the shocked one doesn't change the shock's effects.

@@ -1,9 +1,61 @@
-// A value that's too wild to fit is named, and isn't taken for a series that follows exactly.
+// One value that dwarfs the rest, such as a typo or a mark for "missing", mustn't cost the other
+// values their digits. If it's too wild to fit, it's named, and isn't taken for a series that
+// follows exactly.
 import autoregression { Dataset, Input, Problem }
 import math { pi }
-import ./samples { Sample, dataset_of, expect_refusal, expect_rounded, growing, marked, noise }
+import ./plain
+import ./samples {
+  Sample, dataset_of, expect_near, expect_refusal, expect_rounded, growing, marked, noise,
+}
 import ./shops { orders, prices, promo, shop }
 import ./studies { Study }
+
+// A value near either end is missing from some of the regression's columns, and not from others.
+type Offset = Int where 0 <= it <= 4
+type Place = from_start(Offset) | middle(Offset) | from_end(Offset)
+
+fn Place.period(self, periods: Size) -> Int {
+  match self {
+    :from_start(offset) => Int(offset)
+    :middle(offset) => periods / 2 + offset
+    :from_end(offset) => periods - 1 - offset
+  }
+}
+
+// A mark of 10 to this power always leaves the other values some digits.
+type FittableMarkDigits = Int where 6 <= it <= 11
+
+test "with a wild value anywhere, the equations are still those of the plain version" (
+  sample: Sample,
+  place: Place,
+  digits: FittableMarkDigits,
+  is_negative: Bool,
+) {
+  var columns = sample.columns()
+  period = place.period(columns[0].size)
+  wild = F64(10).powi(digits) * if is_negative { -1.0 } else { 1.0 }
+  columns[0][period] = wild
+  model = dataset_of(columns).fit(sample.lag)
+  expected = plain.fit(columns, sample.lag, first: sample.lag)
+  for to, effect in model.order {
+    // An equation that has to explain the wild value can't be more exact than its last digits.
+    rounding = if to == 0 and period >= sample.lag { 1e-14 * wild.abs() } else { 0.0 }
+    for from, cause in model.order {
+      for back, value in model.coefficients(cause, effect) {
+        slope = expected.slopes(back + 1)[to][from]
+        expect value.is_near(slope, 1e-9 * (1.0 + slope.abs()) + rounding)
+      }
+    }
+  }
+}
+
+// The value before the last is the mean of the earlier ones, so the last has no say in the slope.
+test "a wild last value doesn't spoil a slope that doesn't depend on it" {
+  wild = each(1e3, 999_999_999.0, 1e11)
+  values = List.filled_by(600, at => [0.0, 2.0, 1.0][at % 3]) + [wild]
+  slope = dataset_of([values]).fit(1).coefficients("s0", "s0")[0]
+  expect_near(slope, -0.5, tolerance: 1e-15 * wild)
+}
 
 fn is_about(problem: Problem, name: Str, period: Int) -> Bool {
   "{problem}".starts_with("{name} has a wild value in period {period},")
@@ -49,18 +101,8 @@ test "marks are wild in up to a fifth of the periods, rounded up" {
   expect shop_marked_in(fifth + [20]).fit(lag) fails :redundant_series("prices")
 }
 
-type Offset = Int where 0 <= it <= 4
-type Place = from_start(Offset) | middle(Offset) | from_end(Offset)
-
-fn Place.period(self, periods: Size) -> Int {
-  match self {
-    :from_start(offset) => Int(offset)
-    :middle(offset) => periods / 2 + offset
-    :from_end(offset) => periods - 1 - offset
-  }
-}
-
-type Digits = Int where 9 <= it <= 308
+// A mark is 10 to this power.
+type MarkDigits = Int where 9 <= it <= 308
 
 // Every series and input of a study is noisy, so none of them follows from anything. `is_marked`
 // is about three series and then two inputs.
@@ -88,7 +130,7 @@ test "whichever series and inputs hold a mark, and wherever, it's fitted or a ma
   study: Study,
   places: [Place; 2],
   is_marked: [Bool; 5],
-  digits: Digits,
+  digits: MarkDigits,
   is_negative: Bool,
 ) {
   mark = F64(10).powi(digits) * if is_negative { -1.0 } else { 1.0 }
@@ -119,7 +161,7 @@ test "a value is wild from a million times as far out as the rest" {
 test "a series that does follow exactly is refused for that, with or without a wild value" (
   seed: u64,
   place: Place,
-  digits: Digits,
+  digits: MarkDigits,
 ) {
   wild = marked(noise(seed, 30), place.period(30), F64(10).powi(digits))
   (other, third) = (noise(seed +% 1, 30), noise(seed +% 2, 30))
