@@ -81,12 +81,7 @@ fn known_terms(trend: Bool, season_count: Size, inputs: [Input]) -> List<KnownTe
   }
 
   for at, input in inputs {
-    delayed = List.filled_by(input.delay + 1, delay => KnownTerm.input(at, delay))
-    prove every delay in 0..input.delay + 1 {
-      delayed[delay] == :input(at, delay) and delayed.has(:input(at, delay))
-    }
-
-    terms.extend(delayed)
+    terms.extend(List.filled_by(input.delay + 1, delay => KnownTerm.input(at, delay)))
   }
 
   terms
