@@ -40,6 +40,13 @@ fn Dataset.regress(self, lag: Size) -> Regression {
   claim if succeeds { result.lag == lag and result.series_count == @order.size }
   claim if succeeds { result.explains(self, first: max(lag, @known.longest_delay)) }
 
+  // An outcome's place is worked out and not looked up, so it has to agree with the list.
+  claim if succeeds {
+    every at, column in result.columns {
+      if column.source is :series(series, 0) { at == result.outcome(series) }
+    }
+  }
+
   if lag > @longest_lag() {
     fail Problem.lag_too_long(LagLimit { lag, longest: @longest_lag() })
   }

@@ -111,9 +111,9 @@ fn Regression.is_companion_stable(self, errors: [F64], dynamics: Dynamics) -> Bo
 
   // Each of these states has one shock's surprise at one delay, and nothing else.
   states = List.filled_by(size, at => {
-    (wanted, shock) = (at / @series_count + 1, at % @series_count)
+    (back, shock) = (at / @series_count + 1, at % @series_count)
     @triangle.coordinates(@columns[..@predictor_count(@lag)].map(column => match column.source {
-      :series(series, delay) if delay == wanted => surprises.entry(shock, series)
+      :series(series, delay) if delay == back => surprises.entry(shock, series)
       else => 0.0
     }))
   })
