@@ -141,7 +141,7 @@ A sized shock's numbers are the ordinary shock's, times its size. It needs no pl
 ## Speed
 A study that makes every call takes about a second for 5 series of a million periods at lag 8, and about three for 40 series of 10,000 periods at lag 12. The time to find the roots grows with the cube of series × lag, and so does that of `prediction_tests`. Each sized shock holds its own copy of the fitted system, which is about 2 MB for 40 series at lag 12.
 
-A long cycle of seasons slows forecasts and responses, as well as the fit. Each season and each delay of an input is one more coefficient in every equation. The time for each period that's fitted, forecast or traced grows with the square of their number. A study of 5 series of 20,000 periods with 365 seasons takes under two seconds. With 1,440 seasons, forecasting two series 10,000 periods ahead takes several seconds, and so does tracing their responses that far.
+A long cycle of seasons slows forecasts and responses, as well as the fit. Each season and each delay of an input is one more coefficient in every equation. The time for each period that's fitted, forecast or traced grows with the square of their number. A study of 5 series of 20,000 periods with 365 seasons takes under two seconds. With 1,440 seasons, forecasting two series 10,000 periods ahead takes up to about 20 seconds, and so does tracing their responses that far.
 
 ## Rounding, repeated roots and wild values
 Few studies will meet these limits.
